@@ -1,0 +1,23 @@
+# Notes
+
+## Open questions about the spec
+- **How large is the frame?** It's 9 squares by 7. In trial games between computer players, small
+  frames hardly ever swung, and on large ones a single last peg took nearly everything. Odd sides
+  leave a center square, so the second player can't force a draw by mirroring.
+- **Who is the opponent?** Either a friend at the same keyboard, or the computer.
+- **May a peg go in the rival's territory?** Yes, in any square without a peg. That's how bubbles form.
+- **Who holds the frame before both colors are in it?** No film is needed, so the first peg holds
+  every square until the reply. An empty frame is all neutral.
+- **What if both hold equally many squares?** It's a draw. A peg's own square counts.
+
+## Rules that must always hold
+1. No film that separates the two colors is shorter than the one on the board. Walls cost nothing.
+2. Rival pegs never share a region.
+3. A square is mine only if every shortest film puts it on my side. Otherwise it's my rival's by the
+   same rule, or it's neutral and scores for nobody.
+4. We take turns and get exactly ten pegs each. A peg is never moved or covered, and a refused move
+   doesn't cost me my turn.
+5. After the last peg, and no sooner, whoever holds more squares wins.
+
+## Other rules that a player would notice
+- Red always goes first.
