@@ -1,0 +1,5 @@
+# The Soap Film Border
+A territory game for the terminal. SPEC.md describes it.
+
+    stet build    # writes tmp/main
+    tmp/main
