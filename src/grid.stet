@@ -25,3 +25,40 @@ pub fn square_name(square: Square) -> Text {
 
 expect square_name(0) == "a1" and square_name(center) == "e4" and square_name(62) == "i7"
 expect square_at(8, 6) == 62 and square_at(9, 0) is none and square_at(0, -1) is none
+
+// The grid edge between two neighboring squares. The walls aren't edges, so they cost nothing.
+pub data Edge { first: Square, second: Square }
+
+pub const edge_count = (columns - 1) * rows + columns * (rows - 1)
+pub type EdgeId = Int where 0 <= it < edge_count
+
+pub const edges: List<Edge> = list_edges()
+
+fn list_edges() -> List<Edge> {
+  var found = List<Edge>()
+  for square in 0..square_count {
+    if column_of(square) < columns - 1 { found.push(Edge { first: square, second: square + 1 }) }
+    if row_of(square) < rows - 1 { found.push(Edge { first: square, second: square + columns }) }
+  }
+
+  found
+}
+
+// One way out of a square. The direction is 1 from the edge's first square, and -1 from its second.
+pub data Exit { edge: EdgeId, to: Square, direction: i8 }
+
+// The ways out of each square.
+pub const exits: List<List<Exit>> = List.filled_by(square_count, square => list_exits(square))
+
+fn list_exits(square: Square) -> List<Exit> {
+  var found = List<Exit>()
+  for id, edge in edges {
+    if edge.first == square { found.push(Exit { edge: id, to: edge.second, direction: 1 }) }
+    if edge.second == square { found.push(Exit { edge: id, to: edge.first, direction: -1 }) }
+  }
+
+  found
+}
+
+expect edges.size == edge_count
+expect exits[0].size == 2 and exits[1].size == 3 and exits[center].size == 4
