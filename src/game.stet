@@ -1,0 +1,45 @@
+// Turns, and who wins.
+import ./film { Color, Film }
+import ./grid { Square }
+
+pub const pegs_each = 10
+
+pub type Outcome = won(Color) | draw
+pub type Refusal = occupied | game_over
+
+pub type Game {
+  pub readonly film: Film = Film.new(),
+  pub readonly pegs_played: Size = 0,
+  pub readonly last_peg: Square? = none,
+}
+
+pub fn Game.new() -> Game { Game {} }
+
+pub fn Game.is_over(self) -> Bool { @pegs_played == 2 * pegs_each }
+
+pub fn Game.turn(self) -> Color {
+  if @pegs_played % 2 == 0 { :red } else { :blue }
+}
+
+pub fn Game.pegs_left(self, color: Color) -> Int {
+  pegs_each - @film.pegs.count(peg => peg == color)
+}
+
+// Presses a peg for the player whose turn it is.
+pub fn Game.play(edit self, square: Square) {
+  if @is_over() { fail Refusal.game_over }
+  if @film.pegs[square] is not none { fail Refusal.occupied }
+  @film.press(square, @turn())
+  @pegs_played += 1
+  @last_peg = square
+}
+
+// How many more squares this color holds than its rival.
+pub fn Game.lead(self, color: Color) -> Int { @film.score(color) - @film.score(color.rival()) }
+
+// Returns none until the last peg is in.
+pub fn Game.outcome(self) -> Outcome? {
+  if not @is_over() { return none }
+  lead = @lead(:red)
+  if lead > 0 { :won(:red) } else if lead < 0 { :won(:blue) } else { :draw }
+}
