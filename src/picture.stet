@@ -1,5 +1,7 @@
-// Paints the frame. A square is three cells wide and one high, with a gutter of one cell around it.
+// Paints the frame. A square is three cells wide and one high, and the film runs in the gutters of
+// one cell between the squares.
 import extra/tui { Frame, Style }
+import ./film { Color, Film }
 import ./grid { Square }
 
 const pitch_across = 4
@@ -12,17 +14,100 @@ const top = 1
 pub const width = left + grid.columns * pitch_across + 1
 pub const height = top + grid.rows * pitch_down + 1
 
+// Each side has its own shapes too, so the game can be played without color.
+pub data Look { name: Text, peg: Text, mark: Text, ink: tui.Color, wash: tui.Color }
+
+pub table look_of(holder: Color?) -> Look {
+  some(:red)  => Look { name: "Red", peg: "●", mark: "+", ink: :numbered(203), wash: :numbered(52) }
+  some(:blue) => Look { name: "Blue", peg: "■", mark: "~", ink: :numbered(75), wash: :numbered(17) }
+  none        => Look { name: "Neutral", peg: " ", mark: "·", ink: :numbered(245), wash: water }
+}
+
+const water: tui.Color = :numbered(234)
+const white: tui.Color = :numbered(231)
+const sheen: List<u8> = [159, 123, 158, 194, 230, 224, 219, 183, 189]
+
+// Every shortest film runs between a red square and a blue one. Only some run beside a neutral one.
+table Stroke | across: Str | down: Str {
+  blank      | "   "       | " "
+  tied       | "╌╌╌"       | "╎"
+  certain    | "━━━"       | "┃"
+}
+
+// Where four gutters meet. Their strokes, up, down, left and right, are the digits of a position in
+// base 3.
+const joints = concat([
+  " ╶╺╴╌╼╸╾━╷╭┍╮┬┮┑┭┯╻┎┏┒┰┲┓┱┳",
+  "╵╰┕╯┴┶┙┵┷╎├┝┤┼┾┥┽┿╽┟┢┧╁╆┪╅╈",
+  "╹┖┗┚┸┺┛┹┻╿┞┡┦╀╄┩╃╇┃┠┣┨╂╊┫╉╋",
+])
+  .utf8_lossy()
+  .char_list()
+
+fn stroke_between(one: Color?, other: Color?) -> Stroke {
+  if one == other { :blank } else if one is none or other is none { :tied } else { :certain }
+}
+
 // Returns the column and row of the cell in the middle of a square.
 pub fn middle_of(square: Square) -> (Int, Int) {
   (left + grid.column_of(square) * pitch_across + 2, top + grid.row_of(square) * pitch_down + 1)
 }
 
-pub fn draw(edit frame: Frame, cursor: Square) {
+// What to point out, besides the pegs and the film.
+pub data Accents { cursor: Square? = none, last_peg: Square? = none }
+
+pub fn draw(edit frame: Frame, film: Film, accents: Accents) {
   draw_walls(edit frame)
   for square in 0..grid.square_count {
-    (x, y) = middle_of(square)
-    frame.put(x - 1, y, if square == cursor { "[·]" } else { " · " }, Style {})
+    draw_square(edit frame, film, square, accents)
+    draw_gutters(edit frame, film, square)
   }
+}
+
+fn draw_square(edit frame: Frame, film: Film, square: Square, accents: Accents) {
+  (x, y) = middle_of(square)
+  look = look_of(film.holders[square])
+  (brackets, color) = if square == accents.cursor {
+    ("[ ]", white)
+  } else {
+    (if square == accents.last_peg { "( )" } else { "   " }, look.ink)
+  }
+
+  frame.put(x - 1, y, brackets, Style { color, background: look.wash, bold: true })
+  has_peg = film.pegs[square] is not none
+  style = Style { color: look.ink, background: look.wash, bold: has_peg, dim: not has_peg }
+  frame.put(x, y, if has_peg { look.peg } else { look.mark }, style)
+}
+
+// Draws the gutters to the right of a square and below it, and the joint where they meet.
+fn draw_gutters(edit frame: Frame, film: Film, square: Square) {
+  (x, y) = middle_of(square)
+  column = grid.column_of(square)
+  row = grid.row_of(square)
+  here = film.holders[square]
+  beside = grid.square_at(column + 1, row).map(at => stroke_between(here, film.holders[at]))
+  below = grid.square_at(column, row + 1).map(at => stroke_between(here, film.holders[at]))
+  if beside is some(stroke) { put_gutter(edit frame, x + 2, y, stroke.down, here) }
+  if below is some(stroke) { put_gutter(edit frame, x - 1, y + 1, stroke.across, here) }
+
+  if beside is some(up) and below is some(leftward) {
+    diagonal = film.holders[square + grid.columns + 1]
+    down = stroke_between(film.holders[square + grid.columns], diagonal)
+    rightward = stroke_between(film.holders[square + 1], diagonal)
+    joint = joints[27 * Int(up) + 9 * Int(down) + 3 * Int(leftward) + Int(rightward)]
+    put_gutter(edit frame, x + 2, y + 1, "{joint}", here)
+  }
+}
+
+// A gutter with no film is part of the region around it. The film shimmers in diagonal bands.
+fn put_gutter(edit frame: Frame, x: Int, y: Int, text: Str, holder: Color?) {
+  style = if text.is_blank() {
+    Style { background: look_of(holder).wash }
+  } else {
+    Style { color: :numbered(sheen[(x / pitch_across + y) % sheen.size]), background: water }
+  }
+
+  frame.put(x, y, text, style)
 }
 
 fn draw_walls(edit frame: Frame) {
