@@ -34,6 +34,13 @@ pub fn Game.play(edit self, square: Square) {
   @last_peg = square
 }
 
+// Returns the game as it would be after this move, or none if the move would be refused.
+pub fn Game.after(self, square: Square) -> Game? {
+  var next = self
+  next.play(square) catch _ { return none }
+  next
+}
+
 // How many more squares this color holds than its rival.
 pub fn Game.lead(self, color: Color) -> Int { @film.score(color) - @film.score(color.rival()) }
 
