@@ -21,3 +21,5 @@
 
 ## Other rules that a player would notice
 - Red always goes first.
+- While it's the computer's turn, pressing a peg does nothing. The menu pauses the computer, and
+  keeps the game until another is started.

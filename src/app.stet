@@ -1,24 +1,65 @@
 // The state of the interface, and what the player can do to it.
+import random
+import ./computer { Level }
+import ./film { Color }
 import ./game { Game, Refusal }
 import ./grid { Square }
 
-pub type App {
+// The computer's part in a game.
+pub data Seat { color: Color, level: Level }
+
+// A game, and who's playing it.
+pub type Sitting {
   pub readonly game: Game = Game.new(),
+  // This is none when two people play.
+  pub readonly computer: Seat?,
   pub readonly cursor: Square = grid.center,
-  // Why the last peg wasn't accepted, until the player does something else.
+  // Why the last peg wasn't accepted, until something else happens.
   pub readonly refusal: Refusal? = none,
 }
 
-pub fn App.new() -> App { App {} }
+pub type App {
+  // The menu leaves a game as it is until another is started.
+  pub sitting: Sitting? = none,
+  pub is_menu_open: Bool = true,
+  // The player's color in the next game against the computer.
+  pub chosen_color: Color = :red,
+  rng: random.Rng,
+}
+
+pub fn App.new(seed: u64) -> App { App { rng: random.new(seed) } }
+
+// Starts a game against the computer, or between two people if there's no level.
+pub fn App.start(edit self, level: Level?) {
+  seat = level.map(chosen => Seat { color: @chosen_color.rival(), level: chosen })
+  @sitting = Sitting { computer: seat }
+  @is_menu_open = false
+}
+
+// Does nothing unless it's the computer's turn.
+pub fn App.play_for_computer(edit self) {
+  edit sitting = @sitting else return
+  level = sitting.computer_to_play() else return
+  square = computer.choose(sitting.game, level, edit @rng)
+  sitting.game = sitting.game.after(square) else panic("the computer's move was refused")
+}
+
+// Returns the computer's level if it's the computer's turn.
+pub fn Sitting.computer_to_play(self) -> Level? {
+  seat = try @computer
+  if not @game.is_over() and @game.turn() == seat.color { seat.level } else { none }
+}
 
 // The cursor stops at the walls.
-pub fn App.move_cursor(edit self, right: Int, down: Int) {
+pub fn Sitting.move_cursor(edit self, right: Int, down: Int) {
   @refusal = none
   target = grid.square_at(grid.column_of(@cursor) + right, grid.row_of(@cursor) + down)
   if target is some(square) { @cursor = square }
 }
 
-pub fn App.press_peg(edit self) {
+// Does nothing while it's the computer's turn.
+pub fn Sitting.press_peg(edit self) {
+  if @computer_to_play() is not none { return }
   @refusal = none
   @game.play(@cursor) catch refusal { @refusal = refusal }
 }

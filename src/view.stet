@@ -1,36 +1,50 @@
 // What the screen shows, and what each key does.
 import extra/term_ui as ui
 import extra/tui { Style }
-import ./app { App }
+import ./app { App, Sitting }
 import ./film { Color }
 import ./game { Game }
 import ./grid
+import ./menu
 import ./picture { Accents, look_of }
 
 const bold = Style { bold: true }
 const muted = Style { dim: true }
+
+// The computer waits, so that the player sees what their own peg did.
+const reply_delay = 900ms
 
 // This runs again after every key or timer, so change the state only inside a handler, such as
 // `if ui.is_pressed(…)` or `if ui.every(…)`.
 pub fn show(edit app: App) {
   ui.column(gap: 1, padding: (2, 1), () => {
     ui.label("The Soap Film Border", style: bold)
-    ui.row(gap: 3, () => {
-      board(app)
-      ui.column(width: :fill, gap: 1, padding: (0, 1), () => {
-        scores(app.game)
-        status(app)
-      })
-    })
+    if app.is_menu_open { menu.show(edit app) } else { game_screen(edit app) }
+  })
+}
 
-    ui.label("arrows move  space peg  q quit", style: muted)
+fn game_screen(edit app: App) {
+  edit sitting = app.sitting else panic("the menu stays open until there's a game")
+  ui.row(gap: 3, () => {
+    board(sitting)
+    ui.column(width: :fill, gap: 1, padding: (0, 1), () => {
+      scores(sitting.game)
+      status(sitting)
+    })
   })
 
-  if is_pressed_either(:left, 'h') { app.move_cursor(-1, 0) }
-  if is_pressed_either(:down, 'j') { app.move_cursor(0, 1) }
-  if is_pressed_either(:up, 'k') { app.move_cursor(0, -1) }
-  if is_pressed_either(:right, 'l') { app.move_cursor(1, 0) }
-  if is_pressed_either(:enter, ' ') { app.press_peg() }
+  ui.label("arrows move  space peg  m menu and rules  q quit", style: muted)
+
+  if is_pressed_either(:left, 'h') { sitting.move_cursor(-1, 0) }
+  if is_pressed_either(:down, 'j') { sitting.move_cursor(0, 1) }
+  if is_pressed_either(:up, 'k') { sitting.move_cursor(0, -1) }
+  if is_pressed_either(:right, 'l') { sitting.move_cursor(1, 0) }
+  if is_pressed_either(:enter, ' ') { sitting.press_peg() }
+  if sitting.computer_to_play() is not none and ui.after("reply", reply_delay) {
+    app.play_for_computer()
+  }
+
+  if is_pressed_either(:escape, 'm') { app.is_menu_open = true }
   if ui.is_pressed(:char('q')) { ui.quit() }
 }
 
@@ -38,10 +52,10 @@ fn is_pressed_either(key: tui.Key, letter: Char) -> Bool {
   ui.is_pressed(key) or ui.is_pressed(:char(letter))
 }
 
-fn board(app: App) {
-  cursor = if app.game.is_over() { none } else { some(app.cursor) }
+fn board(sitting: Sitting) {
+  cursor = if sitting.game.is_over() { none } else { some(sitting.cursor) }
   ui.canvas(width: :fixed(picture.width), height: :fixed(picture.height), (edit frame) => {
-    picture.draw(edit frame, app.game.film, Accents { cursor, last_peg: app.game.last_peg })
+    picture.draw(edit frame, sitting.game.film, Accents { cursor, last_peg: sitting.game.last_peg })
   })
 }
 
@@ -66,21 +80,27 @@ fn score_line(holder: Color?, count: Int) -> Text {
 
 fn ink(color: Color) -> Style { Style { color: look_of(color).ink, bold: true } }
 
-fn status(app: App) {
-  game = app.game
+fn status(sitting: Sitting) {
+  game = sitting.game
   match game.outcome() {
     some(:won(color)) => {
       tally = "{game.film.score(color)} squares to {game.film.score(color.rival())}"
-      ui.text("{look_of(color).name} wins, {tally}!", style: ink(color))
+      ui.text("{player_name(sitting, color)} wins, {tally}!", style: ink(color))
     }
     some(:draw) => ui.text("It's a draw, {game.film.score(:red)} squares each.", style: bold)
-    none => ui.text("{look_of(game.turn()).name} to play.", style: ink(game.turn()))
+    none => ui.text("{player_name(sitting, game.turn())} to play.", style: ink(game.turn()))
   }
 
-  if app.refusal is some(refusal) {
+  if sitting.refusal is some(refusal) {
     ui.text(match refusal {
-      :occupied => "There's already a peg at {grid.square_name(app.cursor)}."
+      :occupied => "There's already a peg at {grid.square_name(sitting.cursor)}."
       :game_over => "All the pegs are in."
     })
   }
+}
+
+fn player_name(sitting: Sitting, color: Color) -> Text {
+  name = look_of(color).name
+  seat = sitting.computer else return name
+  if seat.color == color { "{name} ({seat.level} computer)" } else { "{name} (you)" }
 }

@@ -1,11 +1,25 @@
 // A Session runs the view with no terminal.
 
-type Terminal { app: App = App.new(), session: ui.Session = ui.Session.new((80, 24)) }
+type Terminal { app: App = App.new(1), session: ui.Session = ui.Session.new((80, 24)) }
 
 // Types these keys, and returns the text on the screen.
 fn Terminal.send(edit self, keys: Str) -> Text {
   @session.send_keys(keys)
   @session.render((edit provider) => with ui.View = edit provider { show(edit @app) }).text()
+}
+
+fn Terminal.wait(edit self, time: Duration) -> Text {
+  @session.advance(time)
+  @send("")
+}
+
+fn Terminal.sitting(self) -> Sitting { @app.sitting else panic("no game has started") }
+
+// Returns a terminal on which these keys have been typed at the menu.
+fn started(keys: Str) -> Terminal {
+  var terminal = Terminal {}
+  _ = terminal.send(keys)
+  terminal
 }
 
 // Returns whether the screen has each of these phrases, however they're spaced.
@@ -15,13 +29,13 @@ fn shows(screen: Str, phrases: [Str]) -> Bool {
 }
 
 fn cursor_after(keys: Str) -> Text {
-  var terminal = Terminal {}
+  var terminal = started("f")
   _ = terminal.send(keys)
-  grid.square_name(terminal.app.cursor)
+  grid.square_name(terminal.sitting().cursor)
 }
 
 test "the cursor starts in the center" {
-  var terminal = Terminal {}
+  var terminal = started("f")
   expect terminal.send("").contains("4 ║ ·   ·   ·   ·  [·]  ·   ·   ·   · ║")
 }
 
@@ -32,7 +46,7 @@ test "arrows and letters move the cursor, which stops at the walls" {
 }
 
 test "space and Enter press pegs in turn, and the scores follow the film" {
-  var terminal = Terminal {}
+  var terminal = started("f")
   expect shows(terminal.send(" "), [
     "+ Red 63 ● ● ● ● ● ● ● ● ●",
     "~ Blue 0 ■ ■ ■ ■ ■ ■ ■ ■ ■ ■",
@@ -42,7 +56,7 @@ test "space and Enter press pegs in turn, and the scores follow the film" {
 }
 
 test "a square that's taken is refused, until the cursor moves on" {
-  var terminal = Terminal {}
+  var terminal = started("f")
   expect shows(terminal.send("  "), ["There's already a peg at e4.", "Blue to play."])
   expect not terminal.send("h").contains("already")
 }
@@ -55,13 +69,53 @@ fn keys_for(squares: [Int]) -> Text {
 const red_win: List<Int> = [27, 0, 28, 1, 29, 2, 30, 3, 31, 4, 32, 5, 33, 6, 34, 7, 35, 8, 40, 13]
 
 test "the result is announced after the twentieth peg" {
-  var terminal = Terminal {}
+  var terminal = started("f")
   expect shows(terminal.send(keys_for(red_win)), ["Red wins, 36 squares to 18!", "Neutral 9"])
   expect shows(terminal.send("j "), ["All the pegs are in."])
 }
 
 test "a draw is announced" {
-  var terminal = Terminal {}
+  var terminal = started("f")
   mirrored = List.filled_by(20, peg => if peg % 2 == 0 { peg / 2 } else { 62 - peg / 2 })
   expect shows(terminal.send(keys_for(mirrored)), ["It's a draw"])
+}
+
+test "the menu explains the game, and there's no game to go back to yet" {
+  var terminal = Terminal {}
+  screen = terminal.send("b\x1b")
+  expect shows(screen, ["whoever holds more squares wins", "q Quit"])
+    and not screen.contains("Back")
+}
+
+test "the computer replies after a pause, and the player can't move for it" {
+  (key, level) = each(("1", "easy"), ("2", "medium"), ("3", "hard"))
+  var terminal = started(key)
+  expect shows(terminal.send(" h "), ["Blue ({level} computer) to play."])
+  expect terminal.sitting().game.pegs_played == 1
+  expect shows(terminal.wait(reply_delay), ["Red (you) to play."])
+  _ = terminal.wait(1m)
+  expect terminal.sitting().game.pegs_played == 2
+}
+
+test "the computer opens if the player chooses blue" {
+  var terminal = started("c1")
+  expect shows(terminal.wait(reply_delay), ["+ Red 63", "Blue (you) to play."])
+}
+
+test "the menu pauses a game, which lasts until another is started" {
+  var terminal = started("1 m")
+  expect shows(terminal.wait(1m), ["Back to the game"])
+  expect shows(terminal.send("b"), ["+ Red 63", "computer) to play."])
+  expect shows(terminal.wait(reply_delay), ["Red (you) to play."])
+  expect shows(terminal.send("mf"), ["Neutral 63", "Red to play."])
+}
+
+test "a game against the computer runs to its end" {
+  var terminal = started(each("2", "c2"))
+  for square in 0..20 {
+    _ = terminal.send(keys_for([square * 3]))
+    _ = terminal.wait(reply_delay)
+  }
+
+  expect shows(terminal.send(""), ["(medium computer) wins"])
 }

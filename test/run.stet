@@ -28,9 +28,10 @@ fn main() {
   :started(child) = exec.start(program, options) else panic("it didn't start")
   terminal = Exec.stream(child, :input) else panic("it has no terminal")
   var screen = tui.Pane.new(80, 24, 0)
-  wait_for(terminal, edit screen, "4 ║ ·   ·   ·   ·  [·]")
-  terminal.add("h".bytes)
-  wait_for(terminal, edit screen, "4 ║ ·   ·   ·  [·]")
+  wait_for(terminal, edit screen, "Play the computer: hard")
+  terminal.add("3 ".bytes)
+  wait_for(terminal, edit screen, "Blue (hard computer) to play.")
+  wait_for(terminal, edit screen, "Red (you) to play.")
   terminal.add("q".bytes)
 
   // Read to the end, since it can't end while the terminal's buffer is full.

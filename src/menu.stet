@@ -1,0 +1,42 @@
+// The first screen, which explains the game and starts one.
+import extra/term_ui as ui
+import extra/tui { Run, Style }
+import ./app { App }
+import ./picture { look_of }
+
+const rules = [
+  "Take turns pressing pegs into any free squares. After each one, a soap film settles along the "
+    + "shortest border that keeps the two colors apart. The walls cost it nothing.",
+  "You hold the squares on your side. Those that an equally short film could give to either side "
+    + "are neutral. After ten pegs each, whoever holds more squares wins.",
+]
+
+pub fn show(edit app: App) {
+  ui.column(height: :fill, gap: 1, () => {
+    for paragraph in rules { ui.text(paragraph) }
+    ui.column(() => {
+      if choice('1', "Play the computer: easy") { app.start(:easy) }
+      if choice('2', "Play the computer: medium") { app.start(:medium) }
+      if choice('3', "Play the computer: hard") { app.start(:hard) }
+      if choice('f', "Play a friend at this keyboard") { app.start(none) }
+    })
+
+    ui.column(() => {
+      order = if app.chosen_color is :red { "go first" } else { "have the last peg" }
+      color = "Change color. Against the computer you're {look_of(app.chosen_color).name}"
+      if choice('c', "{color}, and {order}") { app.chosen_color = app.chosen_color.rival() }
+      if app.sitting is not none and (choice('b', "Back to the game") or ui.is_pressed(:escape)) {
+        app.is_menu_open = false
+      }
+
+      if choice('q', "Quit") { ui.quit() }
+    })
+  })
+}
+
+// Shows a line of the menu, and returns true when its key is pressed.
+fn choice(key: Char, title: Str) -> Bool {
+  key_style = Style { color: :numbered(123), bold: true }
+  ui.styled_text([Run { text: "  {key}  ", style: key_style }, Run { text: title }])
+  ui.is_pressed(:char(key))
+}
