@@ -23,3 +23,4 @@
 - Red always goes first.
 - While it's the computer's turn, pressing a peg does nothing. The menu pauses the computer, and
   keeps the game until another is started.
+- Undo takes back a person's last peg and the computer's reply to it, even after the game has ended.

@@ -16,6 +16,8 @@ pub type Sitting {
   pub readonly cursor: Square = grid.center,
   // Why the last peg wasn't accepted, until something else happens.
   pub readonly refusal: Refusal? = none,
+  // The game as it was before each peg that a person pressed.
+  earlier: List<Game> = [],
 }
 
 pub type App {
@@ -61,5 +63,17 @@ pub fn Sitting.move_cursor(edit self, right: Int, down: Int) {
 pub fn Sitting.press_peg(edit self) {
   if @computer_to_play() is not none { return }
   @refusal = none
-  @game.play(@cursor) catch refusal { @refusal = refusal }
+  before = @game
+  @game.play(@cursor) catch refusal {
+    @refusal = refusal
+    return
+  }
+
+  @earlier.push(before)
+}
+
+// Takes back the last peg that a person pressed, along with any reply of the computer's.
+pub fn Sitting.undo(edit self) {
+  @refusal = none
+  if @earlier.pop() is some(before) { @game = before }
 }

@@ -33,13 +33,14 @@ fn game_screen(edit app: App) {
     })
   })
 
-  ui.label("arrows move  space peg  m menu and rules  q quit", style: muted)
+  ui.label("arrows move  space peg  u undo  m menu and rules  q quit", style: muted)
 
   if is_pressed_either(:left, 'h') { sitting.move_cursor(-1, 0) }
   if is_pressed_either(:down, 'j') { sitting.move_cursor(0, 1) }
   if is_pressed_either(:up, 'k') { sitting.move_cursor(0, -1) }
   if is_pressed_either(:right, 'l') { sitting.move_cursor(1, 0) }
   if is_pressed_either(:enter, ' ') { sitting.press_peg() }
+  if is_pressed_either(:backspace, 'u') { sitting.undo() }
   if sitting.computer_to_play() is not none and ui.after("reply", reply_delay) {
     app.play_for_computer()
   }

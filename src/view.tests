@@ -119,3 +119,22 @@ test "a game against the computer runs to its end" {
 
   expect shows(terminal.send(""), ["(medium computer) wins"])
 }
+
+test "undo takes back one peg between friends, even the last, and skips refused ones" {
+  var terminal = started("f")
+  expect shows(terminal.send(" h  u"), ["+ Red 63", "Blue to play."])
+  expect shows(terminal.send("uuu"), ["Neutral 63", "Red to play."])
+  expect shows(terminal.send(keys_for(red_win) + "u"), ["Blue to play."])
+}
+
+test "undo takes back the computer's reply too, but not its opening" {
+  var terminal = started("c1")
+  _ = terminal.wait(reply_delay)
+  opening = terminal.sitting().game
+  _ = terminal.send(keys_for([if opening.last_peg == 0 { 1 } else { 0 }]))
+  _ = terminal.wait(each(0s, reply_delay))  // The reply may not have come yet.
+  expect terminal.sitting().game != opening
+  _ = terminal.send("uu")
+  _ = terminal.wait(1m)
+  expect terminal.sitting().game == opening
+}
