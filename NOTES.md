@@ -24,3 +24,4 @@
 - While it's the computer's turn, pressing a peg does nothing. The menu pauses the computer, and
   keeps the game until another is started.
 - Undo takes back a person's last peg and the computer's reply to it, even after the game has ended.
+- A preview changes only the picture of the board, and ends when a peg is pressed.

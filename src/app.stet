@@ -16,6 +16,8 @@ pub type Sitting {
   pub readonly cursor: Square = grid.center,
   // Why the last peg wasn't accepted, until something else happens.
   pub readonly refusal: Refusal? = none,
+  // Whether the board shows what a peg at the cursor would do.
+  pub is_previewing: Bool = false,
   // The game as it was before each peg that a person pressed.
   earlier: List<Game> = [],
 }
@@ -59,6 +61,12 @@ pub fn Sitting.move_cursor(edit self, right: Int, down: Int) {
   if target is some(square) { @cursor = square }
 }
 
+// Returns the game as it would be with a peg at the cursor, or none if none can be pressed there
+// now.
+pub fn Sitting.prospect(self) -> Game? {
+  if @computer_to_play() is none { @game.after(@cursor) } else { none }
+}
+
 // Does nothing while it's the computer's turn.
 pub fn Sitting.press_peg(edit self) {
   if @computer_to_play() is not none { return }
@@ -70,6 +78,7 @@ pub fn Sitting.press_peg(edit self) {
   }
 
   @earlier.push(before)
+  @is_previewing = false
 }
 
 // Takes back the last peg that a person pressed, along with any reply of the computer's.

@@ -9,6 +9,7 @@ import ./menu
 import ./picture { Accents, look_of }
 
 const bold = Style { bold: true }
+const reverse_video = Style { reverse: true }
 const muted = Style { dim: true }
 
 // The computer waits, so that the player sees what their own peg did.
@@ -30,10 +31,11 @@ fn game_screen(edit app: App) {
     ui.column(width: :fill, gap: 1, padding: (0, 1), () => {
       scores(sitting.game)
       status(sitting)
+      forecast(sitting)
     })
   })
 
-  ui.label("arrows move  space peg  u undo  m menu and rules  q quit", style: muted)
+  ui.label("arrows move  space peg  p preview  u undo  m menu and rules  q quit", style: muted)
 
   if is_pressed_either(:left, 'h') { sitting.move_cursor(-1, 0) }
   if is_pressed_either(:down, 'j') { sitting.move_cursor(0, 1) }
@@ -41,6 +43,7 @@ fn game_screen(edit app: App) {
   if is_pressed_either(:right, 'l') { sitting.move_cursor(1, 0) }
   if is_pressed_either(:enter, ' ') { sitting.press_peg() }
   if is_pressed_either(:backspace, 'u') { sitting.undo() }
+  if ui.is_pressed(:char('p')) { sitting.is_previewing = not sitting.is_previewing }
   if sitting.computer_to_play() is not none and ui.after("reply", reply_delay) {
     app.play_for_computer()
   }
@@ -54,9 +57,10 @@ fn is_pressed_either(key: tui.Key, letter: Char) -> Bool {
 }
 
 fn board(sitting: Sitting) {
+  shown = if sitting.is_previewing { sitting.prospect() else sitting.game } else { sitting.game }
   cursor = if sitting.game.is_over() { none } else { some(sitting.cursor) }
   ui.canvas(width: :fixed(picture.width), height: :fixed(picture.height), (edit frame) => {
-    picture.draw(edit frame, sitting.game.film, Accents { cursor, last_peg: sitting.game.last_peg })
+    picture.draw(edit frame, shown.film, Accents { cursor, last_peg: sitting.game.last_peg })
   })
 }
 
@@ -98,6 +102,24 @@ fn status(sitting: Sitting) {
       :game_over => "All the pegs are in."
     })
   }
+}
+
+// Says what a peg at the cursor would do, since the shortest film is hard to see by eye.
+fn forecast(sitting: Sitting) {
+  next = sitting.prospect() else return
+  ui.column(() => {
+    ui.label("With a peg at {grid.square_name(sitting.cursor)}:")
+    for color in Color.all {
+      score = next.film.score(color)
+      gain = score - sitting.game.film.score(color)
+      change = if gain > 0 { "  +{gain}" } else if gain < 0 { "  {gain}" } else { "" }
+      ui.label("{score_line(color, score)}{change}", style: Style { color: look_of(color).ink })
+    }
+
+    if sitting.is_previewing {
+      ui.label(" The board shows a preview ", style: reverse_video)
+    }
+  })
 }
 
 fn player_name(sitting: Sitting, color: Color) -> Text {

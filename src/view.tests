@@ -138,3 +138,18 @@ test "undo takes back the computer's reply too, but not its opening" {
   _ = terminal.wait(1m)
   expect terminal.sitting().game == opening
 }
+
+test "the panel says what a peg at the cursor would do, when one can be pressed there" {
+  var terminal = started("f")
+  expect not terminal.send(" ").contains("With a peg")
+  expect shows(terminal.send("llll"), ["With a peg at i4:", "+ Red 62 -1", "~ Blue 1 +1"])
+  var against_computer = started("1")
+  expect not against_computer.send(" l").contains("With a peg")
+}
+
+test "a preview draws the film that a peg would make, and plays nothing" {
+  var terminal = started("f llll")
+  expect shows(terminal.send("p"), ["┃[■]║", "The board shows a preview", "+ Red 63"])
+  expect shows(terminal.send("p"), ["+ [+]║"]) and terminal.sitting().game.pegs_played == 1
+  expect not terminal.send("p h").contains("shows a preview")
+}
