@@ -18,6 +18,8 @@ pub type Sitting {
   pub readonly refusal: Refusal? = none,
   // Whether the board shows what a peg at the cursor would do.
   pub is_previewing: Bool = false,
+  // The squares that the last peg won or lost, until the view has finished flashing them.
+  pub swung: List<Square> = [],
   // The game as it was before each peg that a person pressed.
   earlier: List<Game> = [],
 }
@@ -45,7 +47,7 @@ pub fn App.play_for_computer(edit self) {
   edit sitting = @sitting else return
   level = sitting.computer_to_play() else return
   square = computer.choose(sitting.game, level, edit @rng)
-  sitting.game = sitting.game.after(square) else panic("the computer's move was refused")
+  sitting.play(square) catch refusal { panic("the computer's move was refused: {refusal}") }
 }
 
 // Returns the computer's level if it's the computer's turn.
@@ -72,7 +74,7 @@ pub fn Sitting.press_peg(edit self) {
   if @computer_to_play() is not none { return }
   @refusal = none
   before = @game
-  @game.play(@cursor) catch refusal {
+  @play(@cursor) catch refusal {
     @refusal = refusal
     return
   }
@@ -81,8 +83,18 @@ pub fn Sitting.press_peg(edit self) {
   @is_previewing = false
 }
 
+fn Sitting.play(edit self, square: Square) {
+  before = @game.film.holders
+  @game.play(square)
+  @swung.clear()
+  for at, holder in @game.film.holders {
+    if holder != before[at] { @swung.push(at) }
+  }
+}
+
 // Takes back the last peg that a person pressed, along with any reply of the computer's.
 pub fn Sitting.undo(edit self) {
   @refusal = none
+  @swung.clear()
   if @earlier.pop() is some(before) { @game = before }
 }

@@ -15,12 +15,13 @@ pub const width = left + grid.columns * pitch_across + 1
 pub const height = top + grid.rows * pitch_down + 1
 
 // Each side has its own shapes too, so the game can be played without color.
-pub data Look { name: Text, peg: Text, mark: Text, ink: tui.Color, wash: tui.Color }
+// The colors are numbers in the terminal's palette of 256.
+pub data Look { name: Text, peg: Text, mark: Text, ink: u8, wash: u8, flash: u8 }
 
 pub table look_of(holder: Color?) -> Look {
-  some(:red)  => Look { name: "Red", peg: "●", mark: "+", ink: :numbered(203), wash: :numbered(52) }
-  some(:blue) => Look { name: "Blue", peg: "■", mark: "~", ink: :numbered(75), wash: :numbered(17) }
-  none        => Look { name: "Neutral", peg: " ", mark: "·", ink: :numbered(245), wash: water }
+  some(:red)  => Look { name: "Red", peg: "●", mark: "+", ink: 203, wash: 52, flash: 124 }
+  some(:blue) => Look { name: "Blue", peg: "■", mark: "~", ink: 75, wash: 17, flash: 20 }
+  none        => Look { name: "Neutral", peg: " ", mark: "·", ink: 245, wash: 234, flash: 239 }
 }
 
 const water: tui.Color = :numbered(234)
@@ -54,7 +55,7 @@ pub fn middle_of(square: Square) -> (Int, Int) {
 }
 
 // What to point out, besides the pegs and the film.
-pub data Accents { cursor: Square? = none, last_peg: Square? = none }
+pub data Accents { cursor: Square? = none, last_peg: Square? = none, flashing: List<Square> = [] }
 
 pub fn draw(edit frame: Frame, film: Film, accents: Accents) {
   draw_walls(edit frame)
@@ -67,15 +68,16 @@ pub fn draw(edit frame: Frame, film: Film, accents: Accents) {
 fn draw_square(edit frame: Frame, film: Film, square: Square, accents: Accents) {
   (x, y) = middle_of(square)
   look = look_of(film.holders[square])
+  background = tui.Color.numbered(if accents.flashing.has(square) { look.flash } else { look.wash })
   (brackets, color) = if square == accents.cursor {
     ("[ ]", white)
   } else {
-    (if square == accents.last_peg { "( )" } else { "   " }, look.ink)
+    (if square == accents.last_peg { "( )" } else { "   " }, tui.Color.numbered(look.ink))
   }
 
-  frame.put(x - 1, y, brackets, Style { color, background: look.wash, bold: true })
+  frame.put(x - 1, y, brackets, Style { color, background, bold: true })
   has_peg = film.pegs[square] is not none
-  style = Style { color: look.ink, background: look.wash, bold: has_peg, dim: not has_peg }
+  style = Style { color: :numbered(look.ink), background, bold: has_peg, dim: not has_peg }
   frame.put(x, y, if has_peg { look.peg } else { look.mark }, style)
 }
 
@@ -102,7 +104,7 @@ fn draw_gutters(edit frame: Frame, film: Film, square: Square) {
 // A gutter with no film is part of the region around it. The film shimmers in diagonal bands.
 fn put_gutter(edit frame: Frame, x: Int, y: Int, text: Str, holder: Color?) {
   style = if text.is_blank() {
-    Style { background: look_of(holder).wash }
+    Style { background: :numbered(look_of(holder).wash) }
   } else {
     Style { color: :numbered(sheen[(x / pitch_across + y) % sheen.size]), background: water }
   }

@@ -61,3 +61,10 @@ test "the screen shows each peg and holder, and film just where two holders diff
     }
   }
 }
+
+test "a flashing square is brighter than the rest of its region" {
+  var frame = Frame.new((width, height))
+  draw(edit frame, film_with([0], []), Accents { flashing: [1] })
+  bright = frame.runs()[2].filter(run => run.style.background == :numbered(look_of(:red).flash))
+  expect bright.map(run => run.text).join("") == " + "
+}

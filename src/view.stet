@@ -14,6 +14,7 @@ const muted = Style { dim: true }
 
 // The computer waits, so that the player sees what their own peg did.
 const reply_delay = 900ms
+const flash_time = 450ms
 
 // This runs again after every key or timer, so change the state only inside a handler, such as
 // `if ui.is_pressed(…)` or `if ui.every(…)`.
@@ -44,6 +45,7 @@ fn game_screen(edit app: App) {
   if is_pressed_either(:enter, ' ') { sitting.press_peg() }
   if is_pressed_either(:backspace, 'u') { sitting.undo() }
   if ui.is_pressed(:char('p')) { sitting.is_previewing = not sitting.is_previewing }
+  if ui.after("flash {sitting.game.pegs_played}", flash_time) { sitting.swung.clear() }
   if sitting.computer_to_play() is not none and ui.after("reply", reply_delay) {
     app.play_for_computer()
   }
@@ -59,8 +61,9 @@ fn is_pressed_either(key: tui.Key, letter: Char) -> Bool {
 fn board(sitting: Sitting) {
   shown = if sitting.is_previewing { sitting.prospect() else sitting.game } else { sitting.game }
   cursor = if sitting.game.is_over() { none } else { some(sitting.cursor) }
+  accents = Accents { cursor, last_peg: sitting.game.last_peg, flashing: sitting.swung }
   ui.canvas(width: :fixed(picture.width), height: :fixed(picture.height), (edit frame) => {
-    picture.draw(edit frame, shown.film, Accents { cursor, last_peg: sitting.game.last_peg })
+    picture.draw(edit frame, shown.film, accents)
   })
 }
 
@@ -83,7 +86,7 @@ fn score_line(holder: Color?, count: Int) -> Text {
   "{look.mark} {look.name.pad_end(8)}{"{count}".pad_start(3)}"
 }
 
-fn ink(color: Color) -> Style { Style { color: look_of(color).ink, bold: true } }
+fn ink(color: Color) -> Style { Style { color: :numbered(look_of(color).ink), bold: true } }
 
 fn status(sitting: Sitting) {
   game = sitting.game
@@ -113,7 +116,9 @@ fn forecast(sitting: Sitting) {
       score = next.film.score(color)
       gain = score - sitting.game.film.score(color)
       change = if gain > 0 { "  +{gain}" } else if gain < 0 { "  {gain}" } else { "" }
-      ui.label("{score_line(color, score)}{change}", style: Style { color: look_of(color).ink })
+      ui.label("{score_line(color, score)}{change}", style: Style {
+        color: :numbered(look_of(color).ink),
+      })
     }
 
     if sitting.is_previewing {

@@ -153,3 +153,10 @@ test "a preview draws the film that a peg would make, and plays nothing" {
   expect shows(terminal.send("p"), ["+ [+]║"]) and terminal.sitting().game.pegs_played == 1
   expect not terminal.send("p h").contains("shows a preview")
 }
+
+test "the squares that change hands flash for a moment" {
+  var terminal = started("f llll ")
+  expect terminal.sitting().swung == [35]
+  _ = terminal.wait(flash_time)
+  expect terminal.sitting().swung.is_empty()
+}
