@@ -8,7 +8,8 @@ const rules = [
   "Take turns pressing pegs into any free squares. After each one, a soap film settles along the "
     + "shortest border that keeps the two colors apart. The walls cost it nothing.",
   "You hold the squares on your side. Those that an equally short film could give to either side "
-    + "are neutral. After ten pegs each, whoever holds more squares wins.",
+    + "are neutral, and the film is dashed beside them. After ten pegs each, whoever holds more "
+    + "squares wins.",
 ]
 
 pub fn show(edit app: App) {

@@ -12,6 +12,10 @@ const bold = Style { bold: true }
 const reverse_video = Style { reverse: true }
 const muted = Style { dim: true }
 
+// In a smaller window the game still plays, but some of it is cut off.
+const needed_columns = 80
+const needed_rows = 22
+
 // The computer waits, so that the player sees what their own peg did.
 const reply_delay = 900ms
 const flash_time = 450ms
@@ -19,10 +23,15 @@ const flash_time = 450ms
 // This runs again after every key or timer, so change the state only inside a handler, such as
 // `if ui.is_pressed(…)` or `if ui.every(…)`.
 pub fn show(edit app: App) {
-  ui.column(gap: 1, padding: (2, 1), () => {
-    ui.label("The Soap Film Border", style: bold)
+  ui.with_size((columns, rows) => ui.column(gap: 1, padding: (2, 1), () => {
+    if columns >= needed_columns and rows >= needed_rows {
+      ui.label("The Soap Film Border", style: bold)
+    } else {
+      ui.label("Enlarge the window to {needed_columns}×{needed_rows}", style: reverse_video)
+    }
+
     if app.is_menu_open { menu.show(edit app) } else { game_screen(edit app) }
-  })
+  }))
 }
 
 fn game_screen(edit app: App) {
@@ -109,6 +118,10 @@ fn status(sitting: Sitting) {
 
 // Says what a peg at the cursor would do, since the shortest film is hard to see by eye.
 fn forecast(sitting: Sitting) {
+  if sitting.is_previewing {
+    ui.label(" Preview is on: p turns it off", style: reverse_video)
+  }
+
   next = sitting.prospect() else return
   ui.column(() => {
     ui.label("With a peg at {grid.square_name(sitting.cursor)}:")
@@ -119,10 +132,6 @@ fn forecast(sitting: Sitting) {
       ui.label("{score_line(color, score)}{change}", style: Style {
         color: :numbered(look_of(color).ink),
       })
-    }
-
-    if sitting.is_previewing {
-      ui.label(" The board shows a preview ", style: reverse_video)
     }
   })
 }

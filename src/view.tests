@@ -149,9 +149,9 @@ test "the panel says what a peg at the cursor would do, when one can be pressed 
 
 test "a preview draws the film that a peg would make, and plays nothing" {
   var terminal = started("f llll")
-  expect shows(terminal.send("p"), ["┃[■]║", "The board shows a preview", "+ Red 63"])
+  expect shows(terminal.send("p"), ["┃[■]║", "Preview is on", "+ Red 63"])
   expect shows(terminal.send("p"), ["+ [+]║"]) and terminal.sitting().game.pegs_played == 1
-  expect not terminal.send("p h").contains("shows a preview")
+  expect not terminal.send("p h").contains("Preview is on")
 }
 
 test "the squares that change hands flash for a moment" {
@@ -159,4 +159,29 @@ test "the squares that change hands flash for a moment" {
   expect terminal.sitting().swung == [35]
   _ = terminal.wait(flash_time)
   expect terminal.sitting().swung.is_empty()
+}
+
+test "a preview says that it's on, even over a square that's taken" {
+  var terminal = started("f ")
+  expect shows(terminal.send("p"), ["Preview is on", "[●]"])
+}
+
+test "nothing is cut off at the size that a smaller window asks for" {
+  var terminal = started(each("", "fp", "3 ", "fcm"))
+  terminal.session.resize((79, 22))
+  expect shows(terminal.send(""), ["Enlarge the window to 80×22"])
+  terminal.session.resize((80, 22))
+  screen = terminal.send("")
+  expect not screen.contains("Enlarge") and not screen.contains("…")
+}
+
+test "any keys can be pressed in a window of any size" (choices: List<u8>, columns: u8, rows: u8) {
+  var terminal = Terminal {}
+  terminal.session.resize((Int(columns) / 2, Int(rows) / 8))
+  _ = terminal.send("")
+  for choice in choices.first_items(40) {
+    events = terminal.session.active_events().filter(event => event is not :key(:char('q'), _))
+    terminal.session.send_event(events[choice % events.size])
+    _ = terminal.wait(if choice % 3 == 0 { reply_delay } else { 0s })
+  }
 }
