@@ -60,5 +60,37 @@ fn list_exits(square: Square) -> List<Exit> {
   found
 }
 
+// Two squares are neighbors if they share a side.
+spec fn is_just_before(first: Int, second: Int) -> Bool {
+  same_row = first / columns == second / columns
+  (same_row and second == first + 1) or second == first + columns
+}
+
+pub proof fn each_pair_of_neighbors_has_one_edge() {
+  claim edges.size == edge_count
+  claim every first in 0..square_count {
+    every second in 0..square_count {
+      edges.count(edge => edge.first == first and edge.second == second)
+        == Int(is_just_before(first, second))
+    }
+  }
+}
+
+pub proof fn exits_match_edges() {
+  claim edges.size == edge_count, exits.size == square_count
+  claim every from in 0..square_count {
+    every exit in exits[from] {
+      edge = edges[exit.edge]
+      (exit.direction == 1 and edge.first == from and edge.second == exit.to)
+        or (exit.direction == -1 and edge.second == from and edge.first == exit.to)
+    }
+  }
+
+  claim every id in 0..edge_count {
+    exits[edges[id].first].any(exit => exit.edge == id)
+      and exits[edges[id].second].any(exit => exit.edge == id)
+  }
+}
+
 expect edges.size == edge_count
 expect exits[0].size == 2 and exits[1].size == 3 and exits[center].size == 4
