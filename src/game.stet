@@ -12,6 +12,10 @@ pub type Game {
   pub readonly pegs_played: Size = 0,
   pub readonly last_peg: Square? = none,
 }
+  // Red starts, the players alternate, and neither gets more than ten pegs.
+  claim @pegs_played <= 20
+  claim @film.pegs.count(peg => peg == :red) == (@pegs_played + 1) / 2
+  claim @film.pegs.count(peg => peg == :blue) == @pegs_played / 2
 
 pub fn Game.new() -> Game { Game {} }
 
@@ -27,6 +31,15 @@ pub fn Game.pegs_left(self, color: Color) -> Int {
 
 // Presses a peg for the player whose turn it is.
 pub fn Game.play(edit self, square: Square) {
+  claim succeeds == (old @pegs_played < 20 and (old @film.pegs)[square] is none)
+  claim if fails { identical(self, old self) }
+
+  // One peg is added, where the player asked, and the others stay as they are.
+  claim if succeeds {
+    @pegs_played == old @pegs_played + 1
+      and @film.pegs[..] == (old @film.pegs).with_item_at(square, (old self).turn())
+  }
+
   if @is_over() { fail Refusal.game_over }
   if @film.pegs[square] is not none { fail Refusal.occupied }
   @film.press(square, @turn())
@@ -46,6 +59,13 @@ pub fn Game.lead(self, color: Color) -> Int { @film.score(color) - @film.score(c
 
 // Returns none until the last peg is in.
 pub fn Game.outcome(self) -> Outcome? {
+  claim (result is not none) == every color: Color { @film.pegs.count(peg => peg == color) == 10 }
+  claim if result is some(outcome) {
+    red = @film.holders.count(holder => holder == :red)
+    blue = @film.holders.count(holder => holder == :blue)
+    (outcome == :won(:red)) == (red > blue) and (outcome == :won(:blue)) == (blue > red)
+  }
+
   if not @is_over() { return none }
   lead = @lead(:red)
   if lead > 0 { :won(:red) } else if lead < 0 { :won(:blue) } else { :draw }
