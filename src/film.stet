@@ -4,6 +4,8 @@
 // from red pegs to blue ones, with no two crossing the same edge. A film has to cut every thread,
 // so once no more can be added, there are as many threads as the shortest film has edges. A color
 // then holds the squares to which it could still lead a new thread.
+must only panic explicitly
+
 import ./grid { EdgeId, Exit, Square, edge_count, edges, exits, square_count }
 
 part proofs/film
@@ -85,6 +87,7 @@ pub fn Film.new() -> Film {
 pub fn Film.press(edit self, square: Square, color: Color) {
   require @pegs[square] is none
   claim @pegs[..] == (old @pegs).with_item_at(square, color)
+  claim terminates
 
   @pegs[square] = color
   prove every sides: List<Color> {
@@ -123,6 +126,9 @@ fn find_territory(pegs: Marks, color: Color, edit threads: Threads, edit length:
 
   loop {
     invariant carries(threads, pegs, length)
+    decreases edge_count - length
+
+    proof threads_are_few(threads, pegs, length)
 
     var reached = [false; square_count]
     if not add_thread(pegs, color, edit threads, edit reached) {
@@ -202,6 +208,8 @@ fn lead_thread(
   edit reached: Reached,
 ) -> Bool {
   proved require not reached[from]
+  decreases unreached_count(reached)
+  claim unreached_count(reached) <= unreached_count(old reached)
   claim every at in 0..square_count {
     if (old reached)[at] { reached[at] }
   }
@@ -245,6 +253,7 @@ fn lead_thread(
   reached[from] = true
   for tried, exit in exits[from] {
     invariant threads == old threads and reached[from]
+    invariant unreached_count(reached) < unreached_count(old reached)
     invariant every at in 0..square_count {
       if (old reached)[at] { reached[at] }
     }

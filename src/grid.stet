@@ -45,7 +45,7 @@ fn list_edges() -> List<Edge> {
 }
 
 // One way out of a square. The direction is 1 from the edge's first square, and -1 from its second.
-pub data Exit { edge: EdgeId, to: Square, direction: i8 }
+pub data Exit { edge: EdgeId, to: Square, direction: i8 } where direction == 1 or direction == -1
 
 // The ways out of each square.
 pub const exits: List<List<Exit>> = List.filled_by(square_count, square => list_exits(square))

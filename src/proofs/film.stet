@@ -218,3 +218,15 @@ proof fn empty_frame_is_settled(nothing: Marks, threads: Threads) {
   claim carries(threads, nothing, 0)
   claim every color: Color { length_of(favoring(color, nothing)) == 0 }
 }
+
+spec fn unreached_count(reached: Reached) -> Int { reached.count(is_reached => not is_reached) }
+
+// Some film always separates the pegs, and it has no more edges than the grid does.
+proof fn threads_are_few(threads: Threads, pegs: Marks, count: Int) {
+  require carries(threads, pegs, count)
+  claim count <= edge_count
+
+  prove separates(favoring(:red, pegs), pegs)
+
+  taut_is_shortest(threads, favoring(:red, pegs))
+}
