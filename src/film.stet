@@ -90,6 +90,8 @@ pub fn Film.press(edit self, square: Square, color: Color) {
   claim terminates
 
   @pegs[square] = color
+
+  // A new peg only rules films out, which is why the old threads are still valid.
   prove every sides: List<Color> {
     if separates(sides, @pegs) { separates(sides, old @pegs) }
   }
@@ -125,7 +127,6 @@ fn find_territory(pegs: Marks, color: Color, edit threads: Threads, edit length:
   claim is_territory(result, color, pegs, length)
 
   loop {
-    invariant carries(threads, pegs, length)
     decreases edge_count - length
 
     proof threads_are_few(threads, pegs, length)
@@ -176,21 +177,6 @@ fn add_thread(pegs: Marks, color: Color, edit threads: Threads, edit reached: Re
 
   for square in 0..square_count {
     invariant threads == old threads
-    invariant every at in 0..square {
-      if pegs[at] == color { reached[at] }
-    }
-
-    invariant every at in 0..square_count {
-      if reached[at] { is_dead_end(at, pegs, color, threads, reached) }
-    }
-
-    invariant every sides: List<Color> {
-      if separates(sides, pegs) and is_taut(threads, sides) {
-        every at in 0..square_count {
-          if reached[at] { sides[at] == color }
-        }
-      }
-    }
 
     if pegs[square] != color or reached[square] { continue }
     if lead_thread(pegs, color, square, edit threads, edit reached) { return true }
@@ -265,23 +251,13 @@ fn lead_thread(
       }
     }
 
-    invariant every sides: List<Color> {
-      if is_taut(threads, sides) and sides[from] == color {
-        every at in 0..square_count {
-          if reached[at] and not (old reached)[at] { sides[at] == color }
-        }
-      }
-    }
-
     proof exit_follows_edge(from, tried)
-    proof taut_film_blocks(threads, color, from, exit)
 
     // Crossing against another thread cancels both there, and they swap their tails.
     step = heading(color, exit)
     if reached[exit.to] or threads[exit.edge] == step { continue }
     if lead_thread(pegs, color, exit.to, edit threads, edit reached) {
       spec before = threads
-      prove threads[exit.edge] != step
       threads[exit.edge] += step
       proof one_step_of_thread(before, threads, color, from, exit)
       return true

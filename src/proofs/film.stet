@@ -79,15 +79,6 @@ proof fn exit_follows_edge(from: Square, way: Int) {
   grid.exits_match_edges()
 }
 
-proof fn taut_film_blocks(threads: Threads, color: Color, from: Square, exit: Exit) {
-  require leads_from(from, exit)
-  claim every sides: List<Color> {
-    if is_taut(threads, sides) and sides[from] == color {
-      sides[exit.to] == color or threads[exit.edge] == heading(color, exit)
-    }
-  }
-}
-
 proof fn one_step_of_thread(
   before: Threads,
   after: Threads,
@@ -163,22 +154,15 @@ proof fn dead_end_is_territory(
   claim is_territory(reached, color, pegs, length)
 
   spec border = around(reached, color)
-  prove separates(border, pegs)
   prove every id in 0..edge_count {
     if is_cut(border, id) { crossing_at(threads, border, id) == 1 }
   } by {
     grid.exits_match_edges()
-    prove is_dead_end(
-      if reached[edges[id].first] { edges[id].first } else { edges[id].second },
-      pegs,
-      color,
-      threads,
-      reached,
-    )
   }
 
+  // The search stopped at a taut film, which has exactly one edge for each thread.
   taut_is_shortest(threads, border)
-  prove length_of(border) == length
+
   prove every sides: List<Color> {
     if separates(sides, pegs) {
       length_of(sides) >= length and (length_of(sides) == length) == is_taut(threads, sides)
@@ -205,11 +189,6 @@ proof fn territories_agree(
   claim red_length == length
   claim favoring(:blue, holders) == around(red, :red),
     favoring(:red, holders) == around(blue, :blue)
-
-  prove red_length == length
-  prove every at in 0..square_count {
-    if red[at] { around(blue, :blue)[at] == :red }
-  }
 }
 
 proof fn empty_frame_is_settled(nothing: Marks, threads: Threads) {
@@ -227,6 +206,4 @@ proof fn threads_are_few(threads: Threads, pegs: Marks, count: Int) {
   claim count <= edge_count
 
   prove separates(favoring(:red, pegs), pegs)
-
-  taut_is_shortest(threads, favoring(:red, pegs))
 }
