@@ -108,6 +108,7 @@ fn status(sitting: Sitting) {
     none => ui.text("{player_name(sitting, game.turn())} to play.", style: ink(game.turn()))
   }
 
+  if game.is_over() { ui.text("Press m for a new game.") }
   if sitting.refusal is some(refusal) {
     ui.text(match refusal {
       :occupied => "There's already a peg at {grid.square_name(sitting.cursor)}."

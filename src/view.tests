@@ -70,7 +70,11 @@ const red_win: List<Int> = [27, 0, 28, 1, 29, 2, 30, 3, 31, 4, 32, 5, 33, 6, 34,
 
 test "the result is announced after the twentieth peg" {
   var terminal = started("f")
-  expect shows(terminal.send(keys_for(red_win)), ["Red wins, 36 squares to 18!", "Neutral 9"])
+  expect shows(terminal.send(keys_for(red_win)), [
+    "Red wins, 36 squares to 18!",
+    "Neutral 9",
+    "a new game",
+  ])
   expect shows(terminal.send("j "), ["All the pegs are in."])
 }
 
