@@ -116,7 +116,13 @@ fn holders_of(red: Reached, blue: Reached) -> Marks {
   holders
 }
 
-pub fn Film.score(self, color: Color) -> Int { @holders.count(holder => holder == color) }
+pub fn Film.score(self, color: Color) -> Int {
+  // Each square is counted once: for one color, or as neutral.
+  claim result + @holders.count(holder => holder == color.rival()) + @neutral_count()
+    == square_count
+
+  @holders.count(holder => holder == color)
+}
 
 pub fn Film.neutral_count(self) -> Int { @holders.count(holder => holder is none) }
 

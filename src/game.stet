@@ -1,6 +1,6 @@
 // Turns, and who wins.
 import ./film { Color, Film }
-import ./grid { Square }
+import ./grid { Square, square_count }
 
 pub const pegs_each = 10
 
@@ -16,16 +16,42 @@ pub type Game {
   claim @pegs_played <= 20
   claim @film.pegs.count(peg => peg == :red) == (@pegs_played + 1) / 2
   claim @film.pegs.count(peg => peg == :blue) == @pegs_played / 2
+  // No method moves a peg, covers one or takes one away.
+  claim every method { has_pegs_of(self, old self) }
 
-pub fn Game.new() -> Game { Game {} }
+// Each peg of the earlier game is still in its square.
+pub spec fn has_pegs_of(game: Game, earlier: Game) -> Bool {
+  every at in 0..square_count {
+    earlier.film.pegs[at] is none or game.film.pegs[at] == earlier.film.pegs[at]
+  }
+}
+
+// One peg is added in this square, for the player whose turn it was, and the others stay as they
+// are.
+pub spec fn is_move(before: Game, square: Square, after: Game) -> Bool {
+  before.film.pegs[square] is none
+    and after.film.pegs[..] == before.film.pegs.with_item_at(square, before.turn())
+    and after.pegs_played == before.pegs_played + 1
+    and after.last_peg == square
+}
+
+pub fn Game.new() -> Game {
+  claim result.pegs_played == 0 and result.last_peg is none
+
+  Game {}
+}
 
 pub fn Game.is_over(self) -> Bool { @pegs_played == 2 * pegs_each }
 
 pub fn Game.turn(self) -> Color {
+  claim (result is :red) == (@pegs_left(:red) == @pegs_left(:blue))
+
   if @pegs_played % 2 == 0 { :red } else { :blue }
 }
 
 pub fn Game.pegs_left(self, color: Color) -> Int {
+  claim 0 <= result <= 10 and result + @film.pegs.count(peg => peg == color) == 10
+
   pegs_each - @film.pegs.count(peg => peg == color)
 }
 
@@ -33,12 +59,7 @@ pub fn Game.pegs_left(self, color: Color) -> Int {
 pub fn Game.play(edit self, square: Square) {
   claim succeeds == (old @pegs_played < 20 and (old @film.pegs)[square] is none)
   claim if fails { identical(self, old self) }
-
-  // One peg is added, where the player asked, and the others stay as they are.
-  claim if succeeds {
-    @pegs_played == old @pegs_played + 1
-      and @film.pegs[..] == (old @film.pegs).with_item_at(square, (old self).turn())
-  }
+  claim if succeeds { is_move(old self, square, self) }
 
   if @is_over() { fail Refusal.game_over }
   if @film.pegs[square] is not none { fail Refusal.occupied }
@@ -49,6 +70,9 @@ pub fn Game.play(edit self, square: Square) {
 
 // Returns the game as it would be after this move, or none if the move would be refused.
 pub fn Game.after(self, square: Square) -> Game? {
+  claim (result is not none) == (@pegs_played < 20 and @film.pegs[square] is none)
+  claim if result is some(next) { is_move(self, square, next) }
+
   var next = self
   next.play(square) catch _ { return none }
   next
