@@ -2,7 +2,7 @@
 import random
 import ./computer { Level }
 import ./film { Color }
-import ./game { Game, Refusal }
+import ./game { Game, Refusal, has_pegs_of, is_move }
 import ./grid { Square }
 
 // The computer's part in a game.
@@ -23,6 +23,33 @@ pub type Sitting {
   // The game as it was before each peg that a person pressed.
   earlier: List<Game> = [],
 }
+  // Nobody changes sides, and only a peg or an undo changes the game or what undo would give back.
+  claim every method { @computer == old @computer }
+  claim every method except [press_peg, play, undo] {
+    @game == old @game and @earlier == old @earlier
+  }
+  // Undo can reach each peg that a person has on the board, and never hands the computer the turn.
+  claim @earlier.size == pegs_by_people(@game, @computer)
+  claim every turn, before in @earlier {
+    pegs_by_people(before, @computer) == turn and is_persons_turn(before, @computer)
+  }
+  // Going back only ever takes pegs away.
+  claim every turn, before in @earlier {
+    has_pegs_of(@game, before) and every older in 0..turn { has_pegs_of(before, @earlier[older]) }
+  }
+
+spec fn pegs_by_people(game: Game, computer: Seat?) -> Int {
+  seat = computer else return game.pegs_played
+  game.film.pegs.count(peg => peg == seat.color.rival())
+}
+
+spec fn is_computers_turn(game: Game, computer: Seat?) -> Bool {
+  game.pegs_played < 20 and computer is some(seat) and seat.color == game.turn()
+}
+
+spec fn is_persons_turn(game: Game, computer: Seat?) -> Bool {
+  game.pegs_played < 20 and not is_computers_turn(game, computer)
+}
 
 pub type App {
   // The menu leaves a game as it is until another is started.
@@ -37,6 +64,11 @@ pub fn App.new(seed: u64) -> App { App { rng: random.new(seed) } }
 
 // Starts a game against the computer, or between two people if there's no level.
 pub fn App.start(edit self, level: Level?) {
+  claim @sitting is some(sitting)
+    and sitting.game.pegs_played == 0
+    and sitting.computer?.level == level
+    and sitting.computer?.color != @chosen_color
+
   seat = level.map(chosen => Seat { color: @chosen_color.rival(), level: chosen })
   @sitting = Sitting { computer: seat }
   @is_menu_open = false
@@ -44,6 +76,18 @@ pub fn App.start(edit self, level: Level?) {
 
 // Does nothing unless it's the computer's turn.
 pub fn App.play_for_computer(edit self) {
+  claim (@sitting is none) == (old @sitting is none)
+  claim if old @sitting is some(before) and @sitting is some(now) {
+    if is_computers_turn(before.game, before.computer) {
+      now.game.last_peg is some(square)
+        and is_move(before.game, square, now.game)
+        and now.earlier == before.earlier
+        and now.computer == before.computer
+    } else {
+      now == before
+    }
+  }
+
   edit sitting = @sitting else return
   level = sitting.computer_to_play() else return
   square = computer.choose(sitting.game, level, edit @rng)
@@ -52,6 +96,8 @@ pub fn App.play_for_computer(edit self) {
 
 // Returns the computer's level if it's the computer's turn.
 pub fn Sitting.computer_to_play(self) -> Level? {
+  claim result == if is_computers_turn(@game, @computer) { @computer?.level } else { none }
+
   seat = try @computer
   if not @game.is_over() and @game.turn() == seat.color { seat.level } else { none }
 }
@@ -66,34 +112,59 @@ pub fn Sitting.move_cursor(edit self, right: Int, down: Int) {
 // Returns the game as it would be with a peg at the cursor, or none if none can be pressed there
 // now.
 pub fn Sitting.prospect(self) -> Game? {
+  claim (result is not none)
+    == (is_persons_turn(@game, @computer) and @game.film.pegs[@cursor] is none)
+  claim if result is some(next) { is_move(@game, @cursor, next) }
+
   if @computer_to_play() is none { @game.after(@cursor) } else { none }
 }
 
 // Does nothing while it's the computer's turn.
 pub fn Sitting.press_peg(edit self) {
+  // A person never moves for the computer.
+  claim if is_computers_turn(old @game, @computer) { self == old self }
+
+  // The game becomes exactly what the forecast and the preview were made from, or else stays as it
+  // is.
+  claim if (old self).prospect() is some(next) {
+    @game == next and @earlier == old @earlier + [old @game] and not @is_previewing
+  } else {
+    @game == old @game and @earlier == old @earlier
+  }
+
   if @computer_to_play() is not none { return }
   @refusal = none
-  before = @game
   @play(@cursor) catch refusal {
     @refusal = refusal
     return
   }
 
-  @earlier.push(before)
   @is_previewing = false
 }
 
 fn Sitting.play(edit self, square: Square) {
-  before = @game.film.holders
+  before = @game
+  is_by_person = @computer_to_play() is none
   @game.play(square)
+  if is_by_person { @earlier.push(before) }
   @swung.clear()
   for at, holder in @game.film.holders {
-    if holder != before[at] { @swung.push(at) }
+    if holder != before.film.holders[at] { @swung.push(at) }
   }
 }
 
 // Takes back the last peg that a person pressed, along with any reply of the computer's.
 pub fn Sitting.undo(edit self) {
+  claim if (old @earlier).is_empty() {
+    @game == old @game
+  } else {
+    @earlier + [@game] == old @earlier
+  }
+
+  // It takes back just one of a person's pegs, if there is one, and never adds or moves a peg.
+  claim pegs_by_people(@game, @computer) == max(pegs_by_people(old @game, @computer) - 1, 0)
+  claim has_pegs_of(old @game, @game)
+
   @refusal = none
   @swung.clear()
   if @earlier.pop() is some(before) { @game = before }
