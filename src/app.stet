@@ -51,6 +51,15 @@ spec fn is_persons_turn(game: Game, computer: Seat?) -> Bool {
   game.pegs_played < 20 and not is_computers_turn(game, computer)
 }
 
+// The same players have the same game, and undo would give both the same earlier ones.
+pub spec fn is_same_game(one: Sitting?, other: Sitting?) -> Bool {
+  match (one, other) {
+    (some(a), some(b)) => a.game == b.game and a.earlier == b.earlier and a.computer == b.computer
+    (none, none) => true
+    else => false
+  }
+}
+
 pub type App {
   // The menu leaves a game as it is until another is started.
   pub sitting: Sitting? = none,

@@ -1,7 +1,7 @@
 // What the screen shows, and what each key does.
 import extra/term_ui as ui
 import extra/tui { Style }
-import ./app { App, Sitting }
+import ./app { App, Sitting, is_same_game }
 import ./film { Color }
 import ./game { Game }
 import ./grid
@@ -23,6 +23,16 @@ const flash_time = 450ms
 // This runs again after every key or timer, so change the state only inside a handler, such as
 // `if ui.is_pressed(…)` or `if ui.every(…)`.
 pub fn show(edit app: App) {
+  // Behind the menu nothing happens to a game, not even a reply, until another is started.
+  claim if old app.is_menu_open and App.start never called { app.sitting == old app.sitting }
+
+  // On the board, only the keys for a peg or an undo change the game, or else the computer's reply.
+  claim if not old app.is_menu_open and not is_same_game(app.sitting, old app.sitting) {
+    ui.after("reply", _) returned true or any ui.is_pressed(key, _, _) returned true {
+      key is :enter | :char(' ') | :backspace | :char('u')
+    }
+  }
+
   ui.with_size((columns, rows) => ui.column(gap: 1, padding: (2, 1), () => {
     if columns >= needed_columns and rows >= needed_rows {
       ui.label("The Soap Film Border", style: bold)
