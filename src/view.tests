@@ -1,4 +1,7 @@
 // A Session runs the view with no terminal.
+import random
+import ./grid { Square }
+import ./model { Key, Model, replay }
 
 type Terminal { app: App = App.new(1), session: ui.Session = ui.Session.new((80, 24)) }
 
@@ -188,4 +191,121 @@ test "any keys can be pressed in a window of any size" (choices: List<u8>, colum
     terminal.session.send_event(events[choice % events.size])
     _ = terminal.wait(if choice % 3 == 0 { reply_delay } else { 0s })
   }
+}
+
+// The real interface and the model, which are given the same keys and compared after each step.
+type Pair { terminal: Terminal = Terminal {}, model: Model = Model {} }
+
+fn Pair.press(edit self, keys: [Key]) {
+  for key in keys {
+    @terminal.session.send_keys(key.typed)
+    @model.press(key)
+  }
+
+  @expect_alike()
+}
+
+fn Pair.move_to(edit self, square: Square) {
+  right = square % 9 - @model.column
+  down = square / 9 - @model.row
+  across = List.filled(right.abs(), if right > 0 { Key.l } else { Key.h })
+  @press(across + List.filled(down.abs(), if down > 0 { Key.j } else { Key.k }))
+}
+
+// The model says whether the computer has to reply, and leaves the square to it.
+fn Pair.wait(edit self) {
+  _ = @terminal.wait(reply_delay)
+  if @model.is_reply_due() {
+    @model.squares.push(@terminal.sitting().game.last_peg else panic("there was no reply"))
+  }
+
+  @expect_alike()
+}
+
+fn Pair.expect_alike(edit self) {
+  _ = @terminal.send("")
+  expect @terminal.app.is_menu_open == @model.is_menu_open
+  expect @terminal.app.chosen_color == @model.chosen_color
+  expect (@terminal.app.sitting is not none) == @model.has_game
+  sitting = @terminal.app.sitting else return
+  expect sitting.game == replay(@model.squares)
+  expect sitting.computer.map(seat => (seat.color, seat.level)) == @model.computer
+  expect sitting.cursor == @model.cursor() and sitting.is_previewing == @model.is_previewing
+}
+
+table Opponent  | keys: List<Key> {
+  friend        | [:f]
+  blue_computer | [:one]
+  red_computer  | [:c, :one]
+}
+
+// Returns a game in which this many pegs are in. People press theirs in random squares.
+fn under_way(opponent: Opponent, pegs: Int, seed: u64) -> Pair {
+  var pair = Pair { terminal: Terminal { app: App.new(seed) } }, rng = random.new(seed)
+  pair.press(opponent.keys)
+  while pair.model.squares.size < pegs {
+    if pair.model.is_reply_due() {
+      pair.wait()
+    } else {
+      pair.move_to(rng.below(63))
+      pair.press([:space])
+    }
+  }
+
+  pair
+}
+
+// Pegs and undos have steps of their own, since single keys would seldom get far into a game.
+type Step = key(Key) | peg_at(Square) | undo | wait
+type Steps = List<Step> where it.size <= 40
+type PegCount = Int where 0 <= it <= 20
+
+test "any keys and pauses, from any stage of a game, do what the model says" (
+  opponent: Opponent,
+  pegs: PegCount,
+  seed: u64,
+  steps: Steps,
+) {
+  set_time_limit(120s)
+  var pair = under_way(opponent, pegs, seed)
+  for step in steps {
+    match step {
+      :key(key) => pair.press([key])
+      :peg_at(square) => {
+        pair.move_to(square)
+        pair.press([:space])
+      }
+      :undo => pair.press([:u])
+      :wait => pair.wait()
+    }
+  }
+}
+
+test "each key does what the model says, on either player's turn and on either screen" {
+  var pair = under_way(each(Opponent.all), each(2, 3), 1)
+  pair.press(each<List<Key>>([], [:l], [:l, :p], [:m]))
+  pair.press([each(Key.all)])
+  pair.wait()
+}
+
+test "a finished game against the computer can be undone to its start, one turn at a time" {
+  (opponent, first_turn) = each((Opponent.blue_computer, 0), (Opponent.red_computer, 1))
+  var pair = under_way(opponent, 20, 1)
+  for round in reverse 0..10 {
+    pair.press([:u])
+    pair.wait()
+    expect pair.terminal.sitting().game.pegs_played == first_turn + 2 * round
+  }
+
+  pair.press([:u])
+  expect pair.terminal.sitting().game.pegs_played == first_turn
+}
+
+test "a game against the computer can be finished again after an undo" {
+  var pair = under_way(each(Opponent.blue_computer, Opponent.red_computer), 20, 1)
+  pair.press([:u])
+  expect pair.terminal.sitting().game.outcome() is none
+  pair.press([:space])
+  pair.wait()
+  expect pair.terminal.sitting().game.outcome() is not none
 }
