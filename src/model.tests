@@ -1,8 +1,8 @@
 // A plain model of the interface, written from README.md and NOTES.md. It keeps a game as the list
 // of squares that were played, so it shares nothing with the sitting's history.
 import ./computer { Level }
-import ./film { Color }
-import ./game { Game }
+import ./film { Color, Film }
+import ./game { Game, Refusal }
 import ./grid { Square }
 
 // Every key that means something on either screen, apart from q, and one that means nothing.
@@ -40,6 +40,7 @@ pub data Model {
   column: Int = 4,
   row: Int = 3,
   is_previewing: Bool = false,
+  refusal: Refusal? = none,
 }
 
 pub fn replay(squares: [Square]) -> Game {
@@ -89,6 +90,8 @@ fn Model.start(edit self, level: Level?) {
 }
 
 fn Model.press_on_board(edit self, key: Key) {
+  // A refusal is shown until the cursor or a peg is next touched.
+  if key is not :p | :m | :escape | :b | :c | :one | :two | :three | :f | :x { @refusal = none }
   match key {
     :left | :h => @column = max(@column - 1, 0)
     :down | :j => @row = min(@row + 1, 6)
@@ -97,6 +100,8 @@ fn Model.press_on_board(edit self, key: Key) {
     :space | :enter => if @can_press() {
       @squares.push(@cursor())
       @is_previewing = false
+    } else if not @is_reply_due() {
+      @refusal = if @squares.size == 20 { :game_over } else { :occupied }
     }
     :u | :backspace => @undo()
     :p => @is_previewing = not @is_previewing
@@ -112,4 +117,84 @@ fn Model.undo(edit self) {
       return
     }
   }
+}
+
+// The forecast and the preview have to show what pressing the peg gives, so they're found that way.
+fn Model.film_after_pressing(self) -> Film? {
+  var pressed = copy self
+  pressed.press(:space)
+  if pressed.squares == @squares { none } else { replay(pressed.squares).film }
+}
+
+pub fn Model.shown_film(self) -> Film {
+  if @is_previewing and @film_after_pressing() is some(next) { next } else { replay(@squares).film }
+}
+
+pub fn Model.shown_cursor(self) -> Square? {
+  if @squares.size < 20 { @cursor() } else { none }
+}
+
+fn held(film: Film, color: Color) -> Int { film.holders.count(holder => holder == color) }
+
+// Measures the film by its edges, with the neutral squares on blue's side.
+fn measured_length(film: Film) -> Int {
+  is_red = film.holders.map(holder => holder == :red)
+  var length = 0
+  for square in 0..63 {
+    if square % 9 < 8 and is_red[square] != is_red[square + 1] { length += 1 }
+    if square < 54 and is_red[square] != is_red[square + 9] { length += 1 }
+  }
+
+  length
+}
+
+// Returns every word beside the board, in order. How they're spaced and wrapped doesn't matter.
+pub fn Model.panel(self) -> Text {
+  film = replay(@squares).film
+  (red, blue, length) = (held(film, :red), held(film, :blue), measured_length(film))
+  place = "{Char(u8('a' + @column))}{@row + 1}"
+  var lines: List<Text> = [
+    "Squares Pegs left",
+    "+ Red {red} {"● ".repeat(10 - (@squares.size + 1) / 2)}",
+    "~ Blue {blue} {"■ ".repeat(10 - @squares.size / 2)}",
+    "· Neutral {63 - red - blue}",
+    "The film is {length} edges long.",
+    @status(red, blue),
+  ]
+
+  if @refusal == :occupied { lines.push("There's already a peg at {place}.") }
+  if @refusal == :game_over { lines.push("All the pegs are in.") }
+  if @is_previewing { lines.push("Preview is on: p turns it off") }
+  if @film_after_pressing() is some(next) {
+    lines.push("With a peg at {place}:")
+    lines.push("+ Red {with_change(red, held(next, :red))}")
+    lines.push("~ Blue {with_change(blue, held(next, :blue))}")
+  }
+
+  lines.join(" ")
+}
+
+fn with_change(now: Int, next: Int) -> Text {
+  if next > now { return "{next} +{next - now}" }
+  if next < now { return "{next} -{now - next}" }
+  "{next}"
+}
+
+fn Model.status(self, red: Int, blue: Int) -> Text {
+  if @squares.size < 20 {
+    return "{@player(if @squares.size % 2 == 0 { :red } else { :blue })} to play."
+  }
+
+  if red == blue {
+    return "It's a draw, {red} squares each. Press m for a new game."
+  }
+
+  winner = @player(if red > blue { :red } else { :blue })
+  "{winner} wins, {max(red, blue)} squares to {min(red, blue)}! Press m for a new game."
+}
+
+fn Model.player(self, color: Color) -> Text {
+  name = if color is :red { "Red" } else { "Blue" }
+  (seated, level) = @computer else return name
+  if seated == color { "{name} ({level.name} computer)" } else { "{name} (you)" }
 }

@@ -118,13 +118,23 @@ fn status(sitting: Sitting) {
     none => ui.text("{player_name(sitting, game.turn())} to play.", style: ink(game.turn()))
   }
 
-  if game.is_over() { ui.text("Press m for a new game.") }
-  if sitting.refusal is some(refusal) {
-    ui.text(match refusal {
-      :occupied => "There's already a peg at {grid.square_name(sitting.cursor)}."
-      :game_over => "All the pegs are in."
+  if game.is_over() {
+    // With a gap between these, a result of two lines wouldn't fit above the preview's notice.
+    ui.column(() => {
+      ui.text("Press m for a new game.")
+      refusal(sitting)
     })
+  } else {
+    refusal(sitting)
   }
+}
+
+fn refusal(sitting: Sitting) {
+  reason = sitting.refusal else return
+  ui.text(match reason {
+    :occupied => "There's already a peg at {grid.square_name(sitting.cursor)}."
+    :game_over => "All the pegs are in."
+  })
 }
 
 // Says what a peg at the cursor would do, since the shortest film is hard to see by eye.

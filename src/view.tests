@@ -1,5 +1,6 @@
 // A Session runs the view with no terminal.
 import random
+import extra/tui { Frame }
 import ./grid { Square }
 import ./model { Key, Model, replay }
 
@@ -25,9 +26,11 @@ fn started(keys: Str) -> Terminal {
   terminal
 }
 
+fn single_spaced(text: Str) -> Text { text.words().list().join(" ") }
+
 // Returns whether the screen has each of these phrases, however they're spaced.
 fn shows(screen: Str, phrases: [Str]) -> Bool {
-  words = screen.words().list().join(" ")
+  words = single_spaced(screen)
   phrases.all(phrase => words.contains(phrase))
 }
 
@@ -81,10 +84,22 @@ test "the result is announced after the twentieth peg" {
   expect shows(terminal.send("j "), ["All the pegs are in."])
 }
 
+test "the tally puts the winner's squares first when blue wins too" {
+  var terminal = started("f")
+  colors_swapped = List.filled_by(20, peg => red_win[peg ^ 1])
+  expect shows(terminal.send(keys_for(colors_swapped)), [
+    "Blue wins, 36 squares to 18!",
+    "+ Red 18",
+    "~ Blue 36",
+  ])
+}
+
 test "a draw is announced" {
   var terminal = started("f")
   mirrored = List.filled_by(20, peg => if peg % 2 == 0 { peg / 2 } else { 62 - peg / 2 })
-  expect shows(terminal.send(keys_for(mirrored)), ["It's a draw"])
+
+  // The shortest films run straight across, so each color holds the two rows that it has pegs in.
+  expect shows(terminal.send(keys_for(mirrored)), ["It's a draw, 18 squares each."])
 }
 
 test "the menu explains the game, and there's no game to go back to yet" {
@@ -194,7 +209,7 @@ test "any keys can be pressed in a window of any size" (choices: List<u8>, colum
 }
 
 // The real interface and the model, which are given the same keys and compared after each step.
-type Pair { terminal: Terminal = Terminal {}, model: Model = Model {} }
+type Pair { terminal: Terminal, model: Model = Model {} }
 
 fn Pair.press(edit self, keys: [Key]) {
   for key in keys {
@@ -223,7 +238,7 @@ fn Pair.wait(edit self) {
 }
 
 fn Pair.expect_alike(edit self) {
-  _ = @terminal.send("")
+  screen = @terminal.send("")
   expect @terminal.app.is_menu_open == @model.is_menu_open
   expect @terminal.app.chosen_color == @model.chosen_color
   expect (@terminal.app.sitting is not none) == @model.has_game
@@ -231,6 +246,24 @@ fn Pair.expect_alike(edit self) {
   expect sitting.game == replay(@model.squares)
   expect sitting.computer.map(seat => (seat.color, seat.level)) == @model.computer
   expect sitting.cursor == @model.cursor() and sitting.is_previewing == @model.is_previewing
+  if not @model.is_menu_open { expect_board_and_panel(screen, @model) }
+}
+
+// Compares all that's between the title and the line of keys. The picture has tests of its own.
+fn expect_board_and_panel(screen: Str, model: Model) {
+  var board = Frame.new((picture.width, picture.height))
+  accents = Accents { cursor: model.shown_cursor(), last_peg: model.squares.last() }
+  picture.draw(edit board, model.shown_film(), accents)
+
+  var panel = ""
+  lines = screen.lines()
+  for row, expected in board.text().lines() {
+    cells = lines[3 + row].char_list().map(cell => "{cell}")
+    expect cells.first_items(2 + picture.width).join("").trim_end() == "  {expected}".trim_end()
+    panel.add(cells.last_items(max(cells.size - 2 - picture.width, 0)).join("") + " ")
+  }
+
+  expect single_spaced(panel) == single_spaced(model.panel())
 }
 
 table Opponent  | keys: List<Key> {
@@ -239,9 +272,11 @@ table Opponent  | keys: List<Key> {
   red_computer  | [:c, :one]
 }
 
-// Returns a game in which this many pegs are in. People press theirs in random squares.
+// Returns a game in which this many pegs are in. People press theirs in random squares. The window
+// is the smallest that's meant to show everything.
 fn under_way(opponent: Opponent, pegs: Int, seed: u64) -> Pair {
-  var pair = Pair { terminal: Terminal { app: App.new(seed) } }, rng = random.new(seed)
+  terminal = Terminal { app: App.new(seed), session: ui.Session.new((80, 22)) }
+  var pair = Pair { terminal }, rng = random.new(seed)
   pair.press(opponent.keys)
   while pair.model.squares.size < pegs {
     if pair.model.is_reply_due() {
@@ -308,4 +343,13 @@ test "a game against the computer can be finished again after an undo" {
   pair.press([:space])
   pair.wait()
   expect pair.terminal.sitting().game.outcome() is not none
+}
+
+test "the smallest window has room for the computer's win, a refusal and the preview's notice" {
+  var pair = under_way(:blue_computer, 18, 0)
+  pair.move_to(0)
+  pair.press([:space, :p])
+  pair.wait()
+  pair.press([:space])
+  expect shows(pair.terminal.send(""), ["squares to 10!", "All the pegs are in.", "Preview is on"])
 }
