@@ -33,17 +33,73 @@ test "film is solid between rivals, and dashed beside neutral squares" {
     """
 }
 
-test "the screen shows each peg and holder, and film just where two holders differ" (
-  pegs: List<(Square, Color)>,
-) {
+fn film_of(pegs: [(Square, Color)]) -> Film {
   var film = Film.new()
   for (square, color) in pegs {
     if film.pegs[square] is none { film.press(square, color) }
   }
 
-  cells = painted(film).lines().map(line => line.char_list())
+  film
+}
+
+fn cells_of(picture: Str) -> List<List<Char>> { picture.lines().map(line => line.char_list()) }
+
+fn place_of(square: Int) -> (Int, Int) { (4 + square % 9 * 4, 2 + square / 9 * 2) }
+
+table film_between(one: Color?, other: Color?) -> Stroke {
+  some(:red)  | some(:blue) => :certain
+  some(:blue) | some(:red)  => :certain
+  some(_)     | none        => :tied
+  none        | some(_)     => :tied
+  _           | _           => :blank
+}
+
+// The characters with a light line and with a heavy line toward each side, by their Unicode names.
+table Arm | light: Str                       | heavy: Str {
+  up      | "│└┕┘┙├┝┟┢┤┥┧┪┴┵┶┷┼┽┾┿╁╅╆╈╎╯╰╵╽" | "┃┖┗┚┛┞┠┡┣┦┨┩┫┸┹┺┻╀╂╃╄╇╉╊╋╹╿"
+  down    | "│┌┍┐┑├┝┞┡┤┥┦┩┬┭┮┯┼┽┾┿╀╃╄╇╎╭╮╷╿" | "┃┎┏┒┓┟┠┢┣┧┨┪┫┰┱┲┳╁╂╅╆╈╉╊╋╻╽"
+  left    | "─┐┒┘┚┤┦┧┨┬┮┰┲┴┶┸┺┼┾╀╁╂╄╆╊╌╮╯╴╼" | "━┑┓┙┛┥┩┪┫┭┯┱┳┵┷┹┻┽┿╃╅╇╈╉╋╸╾"
+  right   | "─┌┎└┖├┞┟┠┬┭┰┱┴┵┸┹┼┽╀╁╂╃╅╉╌╭╰╶╾" | "━┍┏┕┗┝┡┢┣┮┯┲┳┶┷┺┻┾┿╄╆╇╈╊╋╺╼"
+}
+
+fn arms_of(joint: Char) -> List<Stroke> {
+  Arm.all.map(arm => {
+    if arm.heavy.contains("{joint}") { return Stroke.certain }
+    if arm.light.contains("{joint}") { Stroke.tied } else { Stroke.blank }
+  })
+}
+
+test "each joint in the table has the arms that its position stands for" {
+  expect joints.size == 81
+  for at, joint in joints {
+    expect arms_of(joint).map(stroke => Int(stroke)) == [at / 27, at / 9 % 3, at / 3 % 3, at % 3]
+  }
+}
+
+test "each joint continues the four gutters around it" (pegs: List<(Square, Color)>) {
+  film = film_of(pegs)
+  cells = cells_of(painted(film))
+  for square in 0..54 {
+    if square % 9 == 8 { continue }
+    (x, y) = place_of(square)
+    (top_left, top_right) = (film.holders[square], film.holders[square + 1])
+    (bottom_left, bottom_right) = (film.holders[square + 9], film.holders[square + 10])
+    expect arms_of(cells[y + 1][x + 2]) == [
+      film_between(top_left, top_right),
+      film_between(bottom_left, bottom_right),
+      film_between(top_left, bottom_left),
+      film_between(top_right, bottom_right),
+    ]
+  }
+}
+
+test "the screen shows each peg and holder, and the right kind of film where two holders differ" (
+  pegs: List<(Square, Color)>,
+) {
+  film = film_of(pegs)
+  cells = cells_of(painted(film))
   for square, holder in film.holders {
-    (x, y) = (4 + square % 9 * 4, 2 + square / 9 * 2)
+    (x, y) = place_of(square)
     expect cells[y][x] == match (film.pegs[square], holder) {
       (some(:red), _) => '●'
       (some(:blue), _) => '■'
@@ -53,12 +109,46 @@ test "the screen shows each peg and holder, and film just where two holders diff
     }
 
     if square % 9 < 8 {
-      expect (cells[y][x + 2] == ' ') == (holder == film.holders[square + 1])
+      expect cells[y][x + 2] == match film_between(holder, film.holders[square + 1]) {
+        :blank => ' '
+        :tied => '╎'
+        :certain => '┃'
+      }
     }
 
     if square < 54 {
-      expect (cells[y + 1][x] == ' ') == (holder == film.holders[square + 9])
+      expect cells[y + 1][x - 1..x + 2] == match film_between(holder, film.holders[square + 9]) {
+        :blank => [' '; 3]
+        :tied => ['╌'; 3]
+        :certain => ['━'; 3]
+      }
     }
+  }
+}
+
+test "the cursor and the last peg are marked in their own squares, and the cursor is on top" (
+  cursor: Square?,
+  last_peg: Square?,
+) {
+  cells = cells_of(painted(Film.new(), Accents { cursor, last_peg }))
+  for square in 0..63 {
+    (x, y) = place_of(square)
+    brackets = "{cells[y][x - 1]}{cells[y][x + 1]}"
+    expect brackets
+      == if cursor == square { "[]" } else if last_peg == square { "()" } else { "  " }
+  }
+}
+
+test "each square has its holder's colors" (pegs: List<(Square, Color)>) {
+  film = film_of(pegs)
+  var frame = Frame.new((width, height))
+  draw(edit frame, film, Accents {})
+  styles =
+    frame.runs().map(row => row.flat_map(run => List.filled(run.text.char_count(), run.style)))
+  for square, holder in film.holders {
+    (x, y) = place_of(square)
+    expect styles[y][x].color == :numbered(look_of(holder).ink)
+    expect styles[y][x].background == :numbered(look_of(holder).wash)
   }
 }
 
