@@ -1,4 +1,5 @@
 // These tests run the real main on a fake terminal. Time is simulated, so waiting takes no time.
+import clock { FakeRandom }
 import sockets { FakeSignals }
 import system { FakeEnv, FakeLog, FakeStdin, FakeStdout }
 import unix { FakeTerminal }
@@ -17,6 +18,30 @@ test "q quits, and the terminal is put back" {
   Stdin.after(2s, "q")
   expect main() == 0 and Terminal.mode is :normal
   expect Stdout.out.contains("Soap Film")
+}
+
+// Lets the easy computer open a game, and returns all that the program drew.
+fn output_of_opening(seed: u64) -> Text {
+  with Random = FakeRandom { seed },
+      Stdin = FakeStdin { input: [], stays_open: true },
+      Stdout, Console = FakeStdout.new() {
+    Stdin.after(1s, "c1")
+    Stdin.after(5s, "q")
+    expect main() == 0
+    Stdout.out.utf8_lossy()
+  }
+}
+
+test "the computer's games differ from one run of the program to the next" {
+  run_as_written()
+  expect output_of_opening(1) == output_of_opening(1)
+  expect output_of_opening(1) != output_of_opening(2)
+}
+
+test "q quits from the menu too" {
+  run_as_written()
+  Stdin.after(1s, "q")
+  expect main() == 0 and Terminal.mode is :normal
 }
 
 test "Ctrl-C isn't a success" {

@@ -124,6 +124,18 @@ test "the computer opens if the player chooses blue" {
   expect shows(terminal.wait(reply_delay), ["+ Red 63", "Blue (you) to play."])
 }
 
+test "the computer doesn't open the same way in each game of a run" {
+  var terminal = started("c"), openings = Set<Square?>()
+  for _ in 0..5 {
+    _ = terminal.send("1")
+    _ = terminal.wait(reply_delay)
+    openings.add(terminal.sitting().game.last_peg)
+    _ = terminal.send("m")
+  }
+
+  expect openings.size > 1
+}
+
 test "the menu pauses a game, which lasts until another is started" {
   var terminal = started("1 m")
   expect shows(terminal.wait(1m), ["Back to the game"])
