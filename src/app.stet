@@ -1,6 +1,6 @@
 // The state of the interface, and what the player can do to it.
 import random
-import ./computer { Level }
+import ./computer { Level, is_best_move }
 import ./film { Color }
 import ./game { Game, Refusal, has_pegs_of, is_move }
 import ./grid { Square }
@@ -90,6 +90,8 @@ pub fn App.play_for_computer(edit self) {
     if is_computers_turn(before.game, before.computer) {
       now.game.last_peg is some(square)
         and is_move(before.game, square, now.game)
+        and before.computer is some(seat)
+        and is_best_move(before.game, square, seat.level.depth)
         and now.earlier == before.earlier
         and now.computer == before.computer
     } else {
