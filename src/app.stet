@@ -99,6 +99,9 @@ pub fn App.play_for_computer(edit self) {
     }
   }
 
+  claim terminates
+  claim never panics except ["deep recursion"]
+
   edit sitting = @sitting else return
   level = sitting.computer_to_play() else return
   square = computer.choose(sitting.game, level, edit @rng)

@@ -42,6 +42,8 @@ pub spec fn is_best_move(game: Game, square: Square, depth: Int) -> Bool {
 pub fn choose(game: Game, level: Level, edit rng: random.Rng) -> Square {
   require not game.is_over()
   claim is_best_move(game, result, level.depth)
+  claim terminates
+  claim never panics except ["deep recursion"]
 
   var order = List.filled_by(square_count, square => Square(square))
   rng.shuffle(edit order)
@@ -67,7 +69,8 @@ fn Search.best(edit self, game: Game, depth: Size, floor: Int, ceiling: Int) -> 
   decreases depth
   claim @orders.size == old @orders.size
   claim every at in depth..@orders.size { @orders[at] == (old @orders)[at] }
-  claim -unbeatable <= result.lead <= unbeatable
+  claim min(ceiling, -square_count) <= result.lead <= max(floor, square_count)
+  claim if depth > 0 and not game.is_over() and result.lead > floor { result.square is not none }
   claim every lead in floor + 1..=ceiling { can_secure(game, depth, lead) == (lead <= result.lead) }
   claim if result.square is some(square) {
     game.film.pegs[square] is none
@@ -76,11 +79,15 @@ fn Search.best(edit self, game: Game, depth: Size, floor: Int, ceiling: Int) -> 
 
   if depth == 0 or game.is_over() { return Choice { lead: game.lead(game.turn()) } }
 
+  proof some_square_is_free(game)
+
   var best = Choice { lead: floor }
   for rank in 0..square_count {
     invariant @orders.size == old @orders.size
     invariant every at in depth..@orders.size { @orders[at] == (old @orders)[at] }
-    invariant floor <= best.lead < ceiling
+    invariant floor <= best.lead < ceiling and best.lead <= max(floor, square_count)
+    invariant best.lead >= -square_count
+      or every tried in 0..rank { game.film.pegs[@orders[depth - 1][tried]] is not none }
     invariant (best.square is none) == (best.lead == floor)
     invariant if best.square is some(chosen) {
       game.film.pegs[chosen] is none

@@ -21,3 +21,12 @@ proof fn can_secure_less(game: Game, depth: Int, lead: Int, less: Int) {
     if secures(game, square, depth, lead) { secures_less(game, square, depth, lead, less) }
   }
 }
+
+proof fn some_square_is_free(game: Game) {
+  claim any square in 0..square_count { game.film.pegs[square] is none }
+
+  prove game.film.pegs.count(peg => peg is none)
+      + game.film.pegs.count(peg => peg == :red)
+      + game.film.pegs.count(peg => peg == :blue)
+    == square_count
+}
