@@ -3,7 +3,7 @@ import random
 import ./computer { Level, is_best_move }
 import ./film { Color }
 import ./game { Game, Refusal, has_pegs_of, is_move }
-import ./grid { Square }
+import ./grid { Square, square_count }
 
 // The computer's part in a game.
 pub data Seat { color: Color, level: Level }
@@ -157,6 +157,12 @@ pub fn Sitting.press_peg(edit self) {
 }
 
 fn Sitting.play(edit self, square: Square) {
+  claim if succeeds {
+    every at in 0..square_count {
+      @swung.has(at) == (@game.film.holders[at] != (old @game).film.holders[at])
+    }
+  }
+
   before = @game
   is_by_person = @computer_to_play() is none
   @game.play(square)
