@@ -71,6 +71,8 @@ fn Search.best(edit self, game: Game, depth: Size, floor: Int, ceiling: Int) -> 
   claim every at in depth..@orders.size { @orders[at] == (old @orders)[at] }
   claim min(ceiling, -square_count) <= result.lead <= max(floor, square_count)
   claim if depth > 0 and not game.is_over() and result.lead > floor { result.square is not none }
+
+  // Between the floor and the ceiling the lead is exact, and the square secures it.
   claim every lead in floor + 1..=ceiling { can_secure(game, depth, lead) == (lead <= result.lead) }
   claim if result.square is some(square) {
     game.film.pegs[square] is none
@@ -83,17 +85,15 @@ fn Search.best(edit self, game: Game, depth: Size, floor: Int, ceiling: Int) -> 
 
   var best = Choice { lead: floor }
   for rank in 0..square_count {
-    invariant @orders.size == old @orders.size
-    invariant every at in depth..@orders.size { @orders[at] == (old @orders)[at] }
     invariant floor <= best.lead < ceiling and best.lead <= max(floor, square_count)
     invariant best.lead >= -square_count
       or every tried in 0..rank { game.film.pegs[@orders[depth - 1][tried]] is not none }
-    invariant (best.square is none) == (best.lead == floor)
     invariant if best.square is some(chosen) {
       game.film.pegs[chosen] is none
         and every lead in floor + 1..=best.lead { secures(game, chosen, depth, lead) }
     }
 
+    // No square so far does better than the best.
     invariant every tried in 0..rank {
       every lead in best.lead + 1..=ceiling {
         not secures(game, @orders[depth - 1][tried], depth, lead)
@@ -103,10 +103,10 @@ fn Search.best(edit self, game: Game, depth: Size, floor: Int, ceiling: Int) -> 
     square = @orders[depth - 1][rank]
     next = game.after(square) else continue
     lead = -@best(next, depth - 1, -ceiling, -best.lead).lead
+
+    // The reply's floor and ceiling are this move's, as the rival sees them.
     prove every goal in best.lead + 1..=ceiling {
       secures(game, square, depth, goal) == (goal <= lead)
-    } by {
-      prove can_secure(next, depth - 1, 1 - goal) == (1 - goal <= -lead)
     }
 
     if lead > best.lead {
@@ -126,6 +126,8 @@ fn Search.best(edit self, game: Game, depth: Size, floor: Int, ceiling: Int) -> 
 
 fn Search.promote(edit self, depth: Size, rank: Size) {
   proved require 1 <= depth <= @orders.size, rank < square_count
+
+  // The square goes to the front, those before it move back one, and the untried ones stay put.
   claim @orders.size == old @orders.size
   claim every at in 0..@orders.size { at == depth - 1 or @orders[at] == (old @orders)[at] }
   claim every at in 0..square_count {
