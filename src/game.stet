@@ -79,7 +79,17 @@ pub fn Game.after(self, square: Square) -> Game? {
 }
 
 // How many more squares this color holds than its rival.
-pub fn Game.lead(self, color: Color) -> Int { @film.score(color) - @film.score(color.rival()) }
+pub fn Game.lead(self, color: Color) -> Int {
+  claim result == @film.holders.sum(holder => if holder is none {
+    0
+  } else if holder == color {
+    1
+  } else {
+    -1
+  })
+
+  @film.score(color) - @film.score(color.rival())
+}
 
 // Returns none until the last peg is in.
 pub fn Game.outcome(self) -> Outcome? {
