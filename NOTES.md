@@ -18,10 +18,15 @@
 4. We take turns and get exactly ten pegs each. A peg is never moved or covered, and a refused move
    doesn't cost me my turn.
 5. After the last peg, and no sooner, whoever holds more squares wins.
+6. I never move for the computer, and it never moves for me.
+7. Undo gives me back exactly the game from before my last peg.
+8. The forecast and the preview show what pressing the peg then gives. Neither they, the cursor nor
+   opening the menu changes the game.
 
 ## Other rules that a player would notice
 - Red always goes first.
 - While it's the computer's turn, pressing a peg does nothing. The menu pauses the computer, and
   keeps the game until another is started.
 - Undo takes back a person's last peg and the computer's reply to it, even after the game has ended.
-- A preview changes only the picture of the board, and ends when a peg is pressed.
+- A preview changes only the picture of the board, and ends when a person's peg is accepted.
+- The reason for a refused peg is shown until a key for the cursor, a peg or undo is pressed.

@@ -55,10 +55,38 @@ For every game:
 - There's a result exactly when both have played ten pegs. Whoever holds more squares wins, and
   otherwise it's a draw.
 
+At the keyboard:
+- A person never moves for the computer, nor the computer for a person.
+- Pressing a peg gives exactly the game that the forecast and the preview are worked out from. If
+  there's none, the game stays as it is.
+- Undo gives back exactly the game from before a person's last peg, even once the game has ended.
+  With no such peg, the game stays as it is.
+- Only Space, Enter, `u`, Backspace and the computer's reply change a game on the board, so the
+  cursor and the preview never do. In the menu a game stays as it is, unless `1`, `2`, `3` or `f`
+  starts another.
+
+For the computer, in every position:
+- Asked for its move, it always comes up with one, in a free square.
+- No other square would guarantee it a greater lead, as far ahead as its level looks.
+
+## Where the proofs stop
+They end at the game's state, and don't cover what's drawn from it. They take the terminal
+library's word for which key was pressed and which timer ran out, and assume that there's enough
+memory and stack. They don't say how long the computer thinks.
+
 ## What's only tested
-The drawing, the numbers on the screen, the keys, undo, the preview and the computer's play. The
-tests also compare the film with a separate model, and the computer's moves with a search of every
-line. That the computer picks a free square is checked on every move.
+- **Which key does what, and that the computer is asked to reply after its pause.** Random keys and
+  pauses, from every stage of a game, are compared with a plain model after each step.
+- **What the screen says.** The same test compares the board and every word beside it, at 80 by 22:
+  the scores, the film's length, the result, the forecast and the preview.
+- **The picture.** Random boards check each peg, holder and color, solid and dashed film, and the
+  joints. The walls, the labels, the flash and the menu's text have only examples.
+- **The computer's levels.** They look one, two and four pegs ahead, each beats the one below it in
+  sample games, and their games differ.
+- **Starting, quitting and putting the terminal back.**
+
+The tests also compare the film with a separate model, and each level's moves with a separate
+search at its full depth.
 
 ## Files
 | File | What it has |
@@ -66,8 +94,9 @@ line. That the computer picks a free square is checked on every move.
 | src/grid.stet | The squares, and the edges between them |
 | src/film.stet | The pegs and the shortest film, whose lemmas are in src/proofs/film.stet |
 | src/game.stet | Turns and the result |
-| src/computer.stet | The computer's search |
+| src/computer.stet | The computer's search, whose lemmas are in src/proofs/computer.stet |
 | src/app.stet | The state of the interface |
 | src/view.stet, src/menu.stet | The screens and their keys |
 | src/picture.stet | Painting the board |
+| src/model.tests | The plain model of the interface that src/view.tests compares it with |
 | test/run.stet | Types into the built program on a terminal |
