@@ -3,6 +3,7 @@ import clock { FakeRandom }
 import sockets { FakeSignals }
 import system { FakeEnv, FakeLog, FakeStdin, FakeStdout }
 import unix { FakeTerminal }
+import extra/tui
 
 with Env = FakeEnv.new(),
   Log = FakeLog.new(),
@@ -36,6 +37,25 @@ test "the computer's games differ from one run of the program to the next" {
   run_as_written()
   expect output_of_opening(1) == output_of_opening(1)
   expect output_of_opening(1) != output_of_opening(2)
+}
+
+// Types each burst of keys a second after the last, and returns the text that's then on the screen.
+fn screen_after(bursts: [Str]) -> Text {
+  with Stdin = FakeStdin { input: [], stays_open: true }, Stdout, Console = FakeStdout.new() {
+    for at, keys in bursts { Stdin.after(1s * (at + 1), keys) }
+    Stdin.after(1s * (bursts.size + 1), "q")
+    expect main() == 0
+
+    leave_full_screen = "\x1b[?1049l"
+    var screen = tui.Pane.new(80, 24, 0)
+    _ = screen.push(Stdout.out.cut_bytes(leave_full_screen).0)
+    screen.frame(0).text()
+  }
+}
+
+test "Esc opens the menu, even if the next key arrives along with it" {
+  run_as_written()
+  expect screen_after(["f ", each("\x1b", "\x1bc")]).contains("Back to the game")
 }
 
 test "q quits from the menu too" {
