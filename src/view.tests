@@ -232,6 +232,15 @@ fn Pair.press(edit self, keys: [Key]) {
   @expect_alike()
 }
 
+// An Esc always counts. A key that arrives along with it doesn't, unless it's another Esc, since
+// the two look just like Alt and that key.
+fn Pair.press_right_after_escape(edit self, key: Key) {
+  @terminal.session.send_keys("{Key.escape.typed}{key.typed}")
+  @model.press(:escape)
+  if key is :escape { @model.press(key) }
+  @expect_alike()
+}
+
 fn Pair.move_to(edit self, square: Square) {
   right = square % 9 - @model.column
   down = square / 9 - @model.row
@@ -303,7 +312,7 @@ fn under_way(opponent: Opponent, pegs: Int, seed: u64) -> Pair {
 }
 
 // Pegs and undos have steps of their own, since single keys would seldom get far into a game.
-type Step = key(Key) | peg_at(Square) | undo | wait
+type Step = key(Key) | right_after_escape(Key) | peg_at(Square) | undo | wait
 type Steps = List<Step> where it.size <= 40
 type PegCount = Int where 0 <= it <= 20
 
@@ -318,6 +327,7 @@ test "any keys and pauses, from any stage of a game, do what the model says" (
   for step in steps {
     match step {
       :key(key) => pair.press([key])
+      :right_after_escape(key) => pair.press_right_after_escape(key)
       :peg_at(square) => {
         pair.move_to(square)
         pair.press([:space])
@@ -333,6 +343,14 @@ test "each key does what the model says, on either player's turn and on either s
   pair.press(each<List<Key>>([], [:l], [:l, :p], [:m]))
   pair.press([each(Key.all)])
   pair.wait()
+}
+
+test "whatever key arrives along with an Esc, the menu opens or closes and the game is kept" {
+  var pair = under_way(:friend, 2, 1)
+  pair.press(each<List<Key>>([], [:m]))
+  before = pair.terminal.sitting()
+  pair.press_right_after_escape(each(Key.all))
+  expect pair.terminal.sitting() == before
 }
 
 test "a finished game against the computer can be undone to its start, one turn at a time" {
