@@ -9,6 +9,9 @@
 - **Who holds the frame before both colors are in it?** No film is needed, so the first peg holds
   every square until the reply. An empty frame is all neutral.
 - **What if both hold equally many squares?** It's a draw. A peg's own square counts.
+- **Should a key that arrives along with an Esc count?** A terminal sends the same for Alt and that
+  key. Either way the menu opens or closes, and the key is dropped. If it counted, a quick Esc and
+  `f` would start a new game, but a stray Alt-f or Alt-1 would throw one away.
 
 ## Rules that must always hold
 1. No film that separates the two colors is shorter than the one on the board. Walls cost nothing.

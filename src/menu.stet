@@ -31,13 +31,25 @@ pub fn show(edit app: App) {
       order = if app.chosen_color is :red { "go first" } else { "have the last peg" }
       color = "Change color. Against the computer you're {look_of(app.chosen_color).name}"
       if choice('c', "{color}, and {order}") { app.chosen_color = app.chosen_color.rival() }
-      if app.sitting is not none and (choice('b', "Back to the game") or ui.is_pressed(:escape)) {
+      if app.sitting is not none and (choice('b', "Back to the game") or is_escape_pressed()) {
         app.is_menu_open = false
       }
 
       if choice('q', "Quit") { ui.quit() }
     })
   })
+}
+
+// An Esc that arrives along with the next key, as it often does through tmux, is read as Alt and
+// that key. Just the Esc counts then. If both did, a stray Alt-f would throw the game away.
+pub fn is_escape_pressed() -> Bool {
+  var has_alt = false
+  ui.on_event(event => {
+    has_alt = event is :key(_, mods) and mods.has_alt
+    has_alt
+  })
+
+  has_alt or ui.is_pressed(:escape)
 }
 
 // Shows a line of the menu, and returns true when its key is pressed.

@@ -69,7 +69,7 @@ fn game_screen(edit app: App) {
     app.play_for_computer()
   }
 
-  if is_pressed_either(:escape, 'm') { app.is_menu_open = true }
+  if menu.is_escape_pressed() or ui.is_pressed(:char('m')) { app.is_menu_open = true }
   if ui.is_pressed(:char('q')) { ui.quit() }
 }
 
