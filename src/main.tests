@@ -58,6 +58,11 @@ test "Esc opens the menu, even if the next key arrives along with it" {
   expect screen_after(["f ", each("\x1b", "\x1bc")]).contains("Back to the game")
 }
 
+test "Backspace takes back a peg on a terminal that sends it as Ctrl-H" {
+  run_as_written()
+  expect screen_after(["f ", "\x08"]).contains("Red to play.")
+}
+
 test "q quits from the menu too" {
   run_as_written()
   Stdin.after(1s, "q")
