@@ -345,6 +345,23 @@ test "each key does what the model says, on either player's turn and on either s
   pair.wait()
 }
 
+test "a key does the same in the other form that terminals send it in" {
+  (key, typed) = each<(Key, Str)>(
+    (:left, "\x1bOD"),
+    (:down, "\x1bOB"),
+    (:up, "\x1bOA"),
+    (:right, "\x1bOC"),
+    (:enter, "\x1bOM"),
+    (:backspace, "\x08"),
+  )
+
+  var pair = under_way(each(Opponent.all), 2, 1)
+  pair.press(each<List<Key>>([:l], [:m]))
+  pair.terminal.session.send_keys(typed)
+  pair.model.press(key)
+  pair.expect_alike()
+}
+
 test "whatever key arrives along with an Esc, the menu opens or closes and the game is kept" {
   var pair = under_way(:friend, 2, 1)
   pair.press(each<List<Key>>([], [:m]))
