@@ -28,8 +28,8 @@ pub fn show(edit app: App) {
 
   // On the board, only the keys for a peg or an undo change the game, or else the computer's reply.
   claim if not old app.is_menu_open and not is_same_game(app.sitting, old app.sitting) {
-    ui.after("reply", _) returned true or any ui.is_pressed(key, _, _) returned true {
-      key is :enter | :char(' ') | :backspace | :char('u')
+    ui.after("reply", _) returned true or any ui.is_pressed(key, mods, _) returned true {
+      key is :enter | :char(' ') | :backspace | :char('u') or (key is :char('h') and mods is :ctrl)
     }
   }
 
@@ -62,7 +62,7 @@ fn game_screen(edit app: App) {
   if is_pressed_either(:up, 'k') { sitting.move_cursor(0, -1) }
   if is_pressed_either(:right, 'l') { sitting.move_cursor(1, 0) }
   if is_pressed_either(:enter, ' ') { sitting.press_peg() }
-  if is_pressed_either(:backspace, 'u') { sitting.undo() }
+  if is_backspace_pressed() or ui.is_pressed(:char('u')) { sitting.undo() }
   if ui.is_pressed(:char('p')) { sitting.is_previewing = not sitting.is_previewing }
   if ui.after("flash {sitting.game.pegs_played}", flash_time) { sitting.swung.clear() }
   if sitting.computer_to_play() is not none and ui.after("reply", reply_delay) {
@@ -75,6 +75,11 @@ fn game_screen(edit app: App) {
 
 fn is_pressed_either(key: tui.Key, letter: Char) -> Bool {
   ui.is_pressed(key) or ui.is_pressed(:char(letter))
+}
+
+// Some terminals send Ctrl-H for Backspace.
+fn is_backspace_pressed() -> Bool {
+  ui.is_pressed(:backspace) or ui.is_pressed(:char('h'), mods: :ctrl)
 }
 
 fn board(sitting: Sitting) {
