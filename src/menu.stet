@@ -13,11 +13,6 @@ const rules = [
 ]
 
 pub fn show(edit app: App) {
-  // No other key throws a game away.
-  claim before App.start(_, _) {
-    last ui.is_pressed(key, _, _) returned true and key is :char('1' | '2' | '3' | 'f')
-  }
-
   ui.column(height: :fill, gap: 1, () => {
     for paragraph in rules { ui.text(paragraph) }
     ui.column(() => {

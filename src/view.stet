@@ -26,6 +26,14 @@ pub fn show(edit app: App) {
   // Behind the menu nothing happens to a game, not even a reply, until another is started.
   claim if old app.is_menu_open and App.start never called { app.sitting == old app.sitting }
 
+  // Only these four keys throw a game away, and only in the menu.
+  claim before App.start(_, _) {
+    old app.is_menu_open
+      and last ui.is_pressed(key, mods, _) returned true
+      and key is :char('1' | '2' | '3' | 'f')
+      and mods is :plain
+  }
+
   // On the board, only the keys for a peg or an undo change the game, or else the computer's reply.
   claim if not old app.is_menu_open and not is_same_game(app.sitting, old app.sitting) {
     ui.after("reply", _) returned true or any ui.is_pressed(key, mods, _) returned true {
