@@ -20,6 +20,14 @@ const needed_rows = 22
 const reply_delay = 900ms
 const flash_time = 450ms
 
+spec fn is_peg_key(key: tui.Key, mods: tui.Mods) -> Bool {
+  (key, mods) is (:enter | :char(' '), :plain)
+}
+
+spec fn is_undo_key(key: tui.Key, mods: tui.Mods) -> Bool {
+  (key, mods) is (:backspace | :char('u'), :plain) | (:char('h'), :ctrl)
+}
+
 // This runs again after every key or timer, so change the state only inside a handler, such as
 // `if ui.is_pressed(…)` or `if ui.every(…)`.
 pub fn show(edit app: App) {
@@ -37,9 +45,28 @@ pub fn show(edit app: App) {
   // On the board, only the keys for a peg or an undo change the game, or else the computer's reply.
   claim if not old app.is_menu_open and not is_same_game(app.sitting, old app.sitting) {
     ui.after("reply", _) returned true or any ui.is_pressed(key, mods, _) returned true {
-      key is :enter | :char(' ') | :backspace | :char('u') or (key is :char('h') and mods is :ctrl)
+      is_peg_key(key, mods) or is_undo_key(key, mods)
     }
   }
+
+  // None of those three stands in for another, and no key counts twice.
+  claim before Sitting.press_peg(_) {
+    last ui.is_pressed(key, mods, _) returned true and is_peg_key(key, mods)
+  }
+
+  claim before Sitting.undo(_) {
+    last ui.is_pressed(key, mods, _) returned true and is_undo_key(key, mods)
+  }
+
+  claim before App.play_for_computer(_) { ui.after("reply", _) returned true }
+  claim Sitting.press_peg.calls.size <= 1, Sitting.undo.calls.size <= 1
+
+  // Without a peg, an undo, a reply or a new start, the game stays as it is.
+  claim is_same_game(app.sitting, old app.sitting)
+    or Sitting.press_peg called
+    or Sitting.undo called
+    or App.play_for_computer called
+    or App.start called
 
   ui.with_size((columns, rows) => ui.column(gap: 1, padding: (2, 1), () => {
     if columns >= needed_columns and rows >= needed_rows {
@@ -53,6 +80,13 @@ pub fn show(edit app: App) {
 }
 
 fn game_screen(edit app: App) {
+  // The player is never left waiting for a reply that wasn't asked for.
+  claim if old app.sitting is some(before) and before.computer_to_play() is not none {
+    Sitting.undo called or ui.after("reply", reply_delay) called
+  }
+
+  claim after ui.after(name, _) returned true { name != "reply" or App.play_for_computer called }
+
   edit sitting = app.sitting else panic("the menu stays open until there's a game")
   ui.row(gap: 3, () => {
     board(sitting)
