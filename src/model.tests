@@ -148,6 +148,22 @@ fn measured_length(film: Film) -> Int {
   length
 }
 
+// Returns every word of the menu below the rules, in order.
+pub fn Model.menu_choices(self) -> Text {
+  role = if @chosen_color is :red { "Red, and go first" } else { "Blue, and have the last peg" }
+  var lines: List<Text> = [
+    "1 Play the computer: easy",
+    "2 Play the computer: medium",
+    "3 Play the computer: hard",
+    "f Play a friend at this keyboard",
+    "c Change color. Against the computer you're {role}",
+  ]
+
+  if @has_game { lines.push("b Back to the game") }
+  lines.push("q Quit")
+  lines.join(" ")
+}
+
 // Returns every word beside the board, in order. How they're spaced and wrapped doesn't matter.
 pub fn Model.panel(self) -> Text {
   film = replay(@squares).film

@@ -263,6 +263,10 @@ fn Pair.expect_alike(edit self) {
   expect @terminal.app.is_menu_open == @model.is_menu_open
   expect @terminal.app.chosen_color == @model.chosen_color
   expect (@terminal.app.sitting is not none) == @model.has_game
+  if @model.is_menu_open {
+    expect single_spaced(screen).ends_with(@model.menu_choices())
+  }
+
   sitting = @terminal.app.sitting else return
   expect sitting.game == replay(@model.squares)
   expect sitting.computer.map(seat => (seat.color, seat.level)) == @model.computer
@@ -343,6 +347,24 @@ test "each key does what the model says, on either player's turn and on either s
   pair.press(each<List<Key>>([], [:l], [:l, :p], [:m]))
   pair.press([each(Key.all)])
   pair.wait()
+}
+
+test "q quits, and any other key that the model doesn't know does nothing" {
+  var pair = under_way(:friend, 2, 1)
+  pair.press(each<List<Key>>([:l], [:m]))
+  for code in 0..128 {
+    typed = "{Char(u8(code))}"
+
+    // Ctrl-C interrupts, Ctrl-H is Backspace and Ctrl-Z suspends.
+    if typed is "q" | "\x03" | "\x08" | "\x1a" { continue }
+    if Key.all.any(key => key.typed == typed) { continue }
+    pair.terminal.session.send_keys(typed)
+    pair.expect_alike()
+    expect not pair.terminal.session.has_quit()
+  }
+
+  _ = pair.terminal.send("q")
+  expect pair.terminal.session.has_quit()
 }
 
 test "a key does the same in the other form that terminals send it in" {
