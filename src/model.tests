@@ -40,6 +40,7 @@ pub data Model {
   column: Int = 4,
   row: Int = 3,
   is_previewing: Bool = false,
+  is_flashing: Bool = false,
   refusal: Refusal? = none,
 }
 
@@ -98,7 +99,7 @@ fn Model.press_on_board(edit self, key: Key) {
     :up | :k => @row = max(@row - 1, 0)
     :right | :l => @column = min(@column + 1, 8)
     :space | :enter => if @can_press() {
-      @squares.push(@cursor())
+      @add_peg(@cursor())
       @is_previewing = false
     } else if not @is_reply_due() {
       @refusal = if @squares.size == 20 { :game_over } else { :occupied }
@@ -110,7 +111,13 @@ fn Model.press_on_board(edit self, key: Key) {
   }
 }
 
+pub fn Model.add_peg(edit self, square: Square) {
+  @squares.push(square)
+  @is_flashing = true
+}
+
 fn Model.undo(edit self) {
+  @is_flashing = false
   for peg in reverse 0..@squares.size {
     if not @is_computers(peg) {
       @squares.truncate(peg)
@@ -132,6 +139,14 @@ pub fn Model.shown_film(self) -> Film {
 
 pub fn Model.shown_cursor(self) -> Square? {
   if @squares.size < 20 { @cursor() } else { none }
+}
+
+// The squares that the last peg made change hands flash until a pause on the board, or an undo.
+pub fn Model.flashing(self) -> List<Square> {
+  if not @is_flashing { return [] }
+  before = replay(@squares[..@squares.size - 1]).film.holders
+  now = replay(@squares).film.holders
+  List.filled_by(63, square => Square(square)).filter(square => before[square] != now[square])
 }
 
 fn held(film: Film, color: Color) -> Int { film.holders.count(holder => holder == color) }

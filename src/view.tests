@@ -6,10 +6,14 @@ import ./model { Key, Model, replay }
 
 type Terminal { app: App = App.new(1), session: ui.Session = ui.Session.new((80, 24)) }
 
+fn Terminal.frame(edit self) -> Frame {
+  @session.render((edit provider) => with ui.View = edit provider { show(edit @app) })
+}
+
 // Types these keys, and returns the text on the screen.
 fn Terminal.send(edit self, keys: Str) -> Text {
   @session.send_keys(keys)
-  @session.render((edit provider) => with ui.View = edit provider { show(edit @app) }).text()
+  @frame().text()
 }
 
 fn Terminal.wait(edit self, time: Duration) -> Text {
@@ -251,15 +255,17 @@ fn Pair.move_to(edit self, square: Square) {
 // The model says whether the computer has to reply, and leaves the square to it.
 fn Pair.wait(edit self) {
   _ = @terminal.wait(reply_delay)
+  if not @model.is_menu_open { @model.is_flashing = false }
   if @model.is_reply_due() {
-    @model.squares.push(@terminal.sitting().game.last_peg else panic("there was no reply"))
+    @model.add_peg(@terminal.sitting().game.last_peg else panic("there was no reply"))
   }
 
   @expect_alike()
 }
 
 fn Pair.expect_alike(edit self) {
-  screen = @terminal.send("")
+  frame = @terminal.frame()
+  screen = frame.text()
   expect @terminal.app.is_menu_open == @model.is_menu_open
   expect @terminal.app.chosen_color == @model.chosen_color
   expect (@terminal.app.sitting is not none) == @model.has_game
@@ -271,7 +277,22 @@ fn Pair.expect_alike(edit self) {
   expect sitting.game == replay(@model.squares)
   expect sitting.computer.map(seat => (seat.color, seat.level)) == @model.computer
   expect sitting.cursor == @model.cursor() and sitting.is_previewing == @model.is_previewing
-  if not @model.is_menu_open { expect_board_and_panel(screen, @model) }
+  if @model.is_menu_open { return }
+  expect_board_and_panel(screen, @model)
+  expect bright_squares(frame) == @model.flashing()
+}
+
+fn bright_squares(frame: Frame) -> List<Square> {
+  holders: List<Color?> = [:red, :blue, none]
+  bright = holders.map(holder => tui.Color.numbered(look_of(holder).flash))
+  backgrounds = frame.runs().map(row => {
+    row.flat_map(run => List.filled(run.text.char_count(), run.style.background))
+  })
+
+  List.filled_by(63, square => Square(square)).filter(square => {
+    (x, y) = picture.middle_of(square)
+    bright.has(backgrounds[3 + y][2 + x])
+  })
 }
 
 // Compares all that's between the title and the line of keys. The picture has tests of its own.
