@@ -158,3 +158,25 @@ test "a flashing square is brighter than the rest of its region" {
   bright = frame.runs()[2].filter(run => run.style.background == :numbered(look_of(:red).flash))
   expect bright.map(run => run.text).join("") == " + "
 }
+
+test "red, blue and neutral share no color" {
+  looks = [look_of(:red), look_of(:blue), look_of(none)]
+  var colors = Set<u8>()
+  for look in looks { colors.extend([look.ink, look.wash, look.flash]) }
+  expect colors.size == 9
+}
+
+test "nothing on a board covers the walls or the labels" (
+  pegs: List<(Square, Color)>,
+  accents: Accents,
+) {
+  picture = painted(film_of(pegs), accents)
+  lines = picture.lines()
+  wall = "═".repeat(35)
+  expect lines[0] == "    a   b   c   d   e   f   g   h   i"
+  expect lines[1] == "  ╔{wall}╗" and lines[15] == "  ╚{wall}╝"
+  for y in 2..15 {
+    label = if y % 2 == 0 { "{y / 2}" } else { " " }
+    expect lines[y].starts_with("{label} ║") and lines[y].ends_with("║")
+  }
+}
