@@ -9,6 +9,8 @@
 - **Who holds the frame before both colors are in it?** No film is needed, so the first peg holds
   every square until the reply. An empty frame is all neutral.
 - **What if both hold equally many squares?** It's a draw. A peg's own square counts.
+- **Should the computer's peg end a preview?** It doesn't. So a preview that's turned on during the
+  computer's turn shows the next peg's film as soon as the reply is in, and not the reply's own.
 - **Should a key that arrives along with an Esc count?** A terminal sends the same for Alt and that
   key. Either way the menu opens or closes, and the key is dropped. If it counted, a quick Esc and
   `f` would start a new game, but a stray Alt-f or Alt-1 would throw one away.

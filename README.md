@@ -64,6 +64,9 @@ At the keyboard:
 - Only Space, Enter, `u`, Backspace and the computer's reply change a game on the board, so the
   cursor and the preview never do. In the menu a game stays as it is, unless `1`, `2`, `3` or `f`
   starts another.
+- Only Space or Enter presses a person's peg, and only `u` or Backspace takes one back.
+- While the board shows the computer's turn, the timer for its reply is set. When that runs out, the
+  computer is asked for its move.
 
 For the computer, in every position:
 - Asked for its move, it always comes up with one, in a free square.
@@ -75,12 +78,13 @@ library's word for which key was pressed and which timer ran out, and assume tha
 memory and stack. They don't say how long the computer thinks.
 
 ## What's only tested
-- **Which key does what, and that the computer is asked to reply after its pause.** Random keys and
-  pauses, from every stage of a game, are compared with a plain model after each step.
+- **That each key does its job, and that the computer's pause ends.** Random keys and pauses, from
+  every stage of a game, are compared with a plain model after each step.
 - **What the screen says.** The same test compares the board and every word beside it, at 80 by 22:
-  the scores, the film's length, the result, the forecast and the preview.
-- **The picture.** Random boards check each peg, holder and color, solid and dashed film, and the
-  joints. The walls, the labels, the flash and the menu's text have only examples.
+  the scores, the film's length, the result, the forecast and the preview. It also compares the
+  squares that flash, and the menu's choices.
+- **The picture.** Random boards check each peg, holder and color, solid and dashed film, the
+  joints, the walls and the labels.
 - **The computer's levels.** They look one, two and four pegs ahead, each beats the one below it in
   sample games, and their games differ.
 - **Starting, quitting and putting the terminal back.**
