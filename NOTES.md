@@ -1,37 +1,50 @@
 # Notes
 
 ## Open questions about the spec
-- **How large is the frame?** It's 9 squares by 7. In trial games between computer players, small
-  frames hardly ever swung, and on large ones a single last peg took nearly everything. Odd sides
-  leave a center square, so the second player can't force a draw by mirroring.
-- **Who is the opponent?** Either a friend at the same keyboard, or the computer.
-- **May a peg go in the rival's territory?** Yes, in any square without a peg. That's how bubbles form.
-- **Who holds the frame before both colors are in it?** No film is needed, so the first peg holds
-  every square until the reply. An empty frame is all neutral.
-- **What if both hold equally many squares?** It's a draw. A peg's own square counts.
-- **Should the computer's peg end a preview?** It doesn't. So a preview that's turned on during the
-  computer's turn shows the next peg's film as soon as the reply is in, and not the reply's own.
-- **Should a key that arrives along with an Esc count?** A terminal sends the same for Alt and that
-  key. Either way the menu opens or closes, and the key is dropped. If it counted, a quick Esc and
-  `f` would start a new game, but a stray Alt-f or Alt-1 would throw one away.
+There are none.
 
 ## Rules that must always hold
 1. No film that separates the two colors is shorter than the one on the board. Walls cost nothing.
 2. Rival pegs never share a region.
 3. A square is mine only if every shortest film puts it on my side. Otherwise it's my rival's by the
    same rule, or it's neutral and scores for nobody.
-4. We take turns and get exactly ten pegs each. A peg is never moved or covered, and a refused move
-   doesn't cost me my turn.
-5. After the last peg, and no sooner, whoever holds more squares wins.
+4. We take turns and get exactly ten pegs each in a game. A peg is never moved or covered, and a
+   refused move doesn't cost me my turn.
+5. After a game's last peg, and no sooner, whoever holds more squares wins that game.
 6. I never move for the computer, and it never moves for me.
-7. Undo gives me back exactly the game from before my last peg.
+7. Undo gives me back exactly the game or match from before my last peg: the game, its board, the
+   colors and the totals.
 8. The forecast and the preview show what pressing the peg then gives. Neither they, the cursor nor
-   opening the menu changes the game.
+   opening the menu changes the game or match.
+9. In a match I play each color once, and my total is exactly my own squares from the two games,
+   never my rival's.
+10. A match has a result after game 2's last peg and no sooner, and the greater total wins.
 
 ## Other rules that a player would notice
+- The frame is 9 squares by 7. Small frames hardly ever swing, and on large ones a single last peg
+  takes nearly everything. Odd sides leave a center square, so mirroring can't force a draw.
+- The opponent is a friend at the same keyboard, or the computer.
 - Red always goes first.
+- A peg may go in any square without one, even in the rival's territory. That's how bubbles form.
+- An empty frame is all neutral, and the first peg holds every square until the reply.
+- Equally many squares are a draw, and so are equal totals. A peg's own square counts.
 - While it's the computer's turn, pressing a peg does nothing. The menu pauses the computer, and
-  keeps the game until another is started.
-- Undo takes back a person's last peg and the computer's reply to it, even after the game has ended.
-- A preview changes only the picture of the board, and ends when a person's peg is accepted.
-- The reason for a refused peg is shown until a key for the cursor, a peg or undo is pressed.
+  keeps the game or match until another is started.
+- Undo takes back a person's last peg and the computer's reply to it, even after the result.
+- A preview changes only the picture of the board, and ends when a person's peg is accepted or game
+  2 starts. The computer's peg doesn't end it.
+- The reason for a refused peg is shown until a key for the cursor, a peg or undo is pressed, or
+  game 2 starts.
+- A key that arrives along with an Esc is dropped, and the menu opens or closes. A terminal sends
+  the same for Alt and that key, and a stray Alt-f mustn't throw a game away.
+
+In a match:
+- The program opens with a single game chosen. Neither `t` nor `c` affects what's already started.
+- Against the computer you have your chosen color in game 1, and it keeps its level throughout.
+- When game 1 ends, its board and tally stay until `n` starts game 2. At any other time, and in the
+  menu, `n` does nothing.
+- Game 2 begins on an empty frame, with the cursor in the center and the preview off.
+- The board's screen always shows which game this is, who has each color and both totals. In game 2
+  the forecast gives the totals too. A single game shows nothing of matches.
+- When no person has a peg in game 2, undo returns to game 1 as it was before a person's last peg.
+  Game 2 is then forgotten. As with any undo, the cursor and the preview stay as they are.
