@@ -1,16 +1,17 @@
 // The state of the interface, and what the player can do to it.
 import random
 import ./computer { Level, is_best_move }
+import ./contest { Contest, Player, adds_peg, continues }
 import ./film { Color }
-import ./game { Game, Refusal, has_pegs_of, is_move }
+import ./game { Refusal }
 import ./grid { Square, square_count }
 
-// The computer's part in a game.
-pub data Seat { color: Color, level: Level }
+// The computer's part in a contest.
+pub data Seat { player: Player, level: Level }
 
-// A game, and who's playing it.
+// A game or a match, and who's playing it.
 pub type Sitting {
-  pub readonly game: Game = Game.new(),
+  pub readonly contest: Contest,
   // This is none when two people play.
   pub readonly computer: Seat?,
   pub readonly cursor: Square = grid.center,
@@ -20,41 +21,46 @@ pub type Sitting {
   pub is_previewing: Bool = false,
   // The squares that the last peg won or lost, until the view has finished flashing them.
   pub swung: List<Square> = [],
-  // The game as it was before each peg that a person pressed.
-  earlier: List<Game> = [],
+  // The contest as it was before each peg that a person pressed.
+  earlier: List<Contest> = [],
 }
-  // Nobody changes sides, and only a peg or an undo changes the game or what undo would give back.
+  // Nobody changes sides, and only a peg or an undo changes the contest or what undo gives back.
   claim every method { @computer == old @computer }
   claim every method except [press_peg, play, undo] {
-    @game == old @game and @earlier == old @earlier
+    @contest == old @contest and @earlier == old @earlier
   }
   // Undo can reach each peg that a person has on the board, and never hands the computer the turn.
-  claim @earlier.size == pegs_by_people(@game, @computer)
+  claim @earlier.size == pegs_by_people(@contest, @computer)
   claim every turn, before in @earlier {
     pegs_by_people(before, @computer) == turn and is_persons_turn(before, @computer)
   }
   // Going back only ever takes pegs away.
   claim every turn, before in @earlier {
-    has_pegs_of(@game, before) and every older in 0..turn { has_pegs_of(before, @earlier[older]) }
+    continues(@contest, before) and every older in 0..turn { continues(before, @earlier[older]) }
   }
 
-spec fn pegs_by_people(game: Game, computer: Seat?) -> Int {
-  seat = computer else return game.pegs_played
-  game.film.pegs.count(peg => peg == seat.color.rival())
+spec fn pegs_by_people(contest: Contest, computer: Seat?) -> Int {
+  games_before = contest.game_number() - 1
+  seat = computer else return 20 * games_before + contest.game.pegs_played
+  color = contest.color_of(seat.player.rival())
+  10 * games_before + contest.game.film.pegs.count(peg => peg == color)
 }
 
-spec fn is_computers_turn(game: Game, computer: Seat?) -> Bool {
-  game.pegs_played < 20 and computer is some(seat) and seat.color == game.turn()
+spec fn is_computers_turn(contest: Contest, computer: Seat?) -> Bool {
+  contest.game.pegs_played < 20
+    and computer is some(seat)
+    and contest.color_of(seat.player) == contest.game.turn()
 }
 
-spec fn is_persons_turn(game: Game, computer: Seat?) -> Bool {
-  game.pegs_played < 20 and not is_computers_turn(game, computer)
+spec fn is_persons_turn(contest: Contest, computer: Seat?) -> Bool {
+  contest.game.pegs_played < 20 and not is_computers_turn(contest, computer)
 }
 
-// The same players have the same game, and undo would give both the same earlier ones.
-pub spec fn is_same_game(one: Sitting?, other: Sitting?) -> Bool {
+// The same players have the same contest, and undo would give both the same earlier ones.
+pub spec fn is_same_contest(one: Sitting?, other: Sitting?) -> Bool {
   match (one, other) {
-    (some(a), some(b)) => a.game == b.game and a.earlier == b.earlier and a.computer == b.computer
+    (some(a), some(b)) =>
+      a.contest == b.contest and a.earlier == b.earlier and a.computer == b.computer
     (none, none) => true
     else => false
   }
@@ -74,12 +80,14 @@ pub fn App.new(seed: u64) -> App { App { rng: random.new(seed) } }
 // Starts a game against the computer, or between two people if there's no level.
 pub fn App.start(edit self, level: Level?) {
   claim @sitting is some(sitting)
-    and sitting.game.pegs_played == 0
+    and sitting.contest.game_number() == 1
+    and sitting.contest.game.pegs_played == 0
     and sitting.computer?.level == level
-    and sitting.computer?.color != @chosen_color
+    and sitting.computer?.player != sitting.contest.player_with(@chosen_color)
 
-  seat = level.map(chosen => Seat { color: @chosen_color.rival(), level: chosen })
-  @sitting = Sitting { computer: seat }
+  contest = Contest.new(is_match: false)
+  player = contest.player_with(@chosen_color.rival())
+  @sitting = Sitting { contest, computer: level.map(chosen => Seat { player, level: chosen }) }
   @is_menu_open = false
 }
 
@@ -87,11 +95,11 @@ pub fn App.start(edit self, level: Level?) {
 pub fn App.play_for_computer(edit self) {
   claim (@sitting is none) == (old @sitting is none)
   claim if old @sitting is some(before) and @sitting is some(now) {
-    if is_computers_turn(before.game, before.computer) {
-      now.game.last_peg is some(square)
-        and is_move(before.game, square, now.game)
+    if is_computers_turn(before.contest, before.computer) {
+      now.contest.game.last_peg is some(square)
+        and adds_peg(before.contest, square, now.contest)
         and before.computer is some(seat)
-        and is_best_move(before.game, square, seat.level.depth)
+        and is_best_move(before.contest.game, square, seat.level.depth)
         and now.earlier == before.earlier
         and now.computer == before.computer
     } else {
@@ -104,16 +112,17 @@ pub fn App.play_for_computer(edit self) {
 
   edit sitting = @sitting else return
   level = sitting.computer_to_play() else return
-  square = computer.choose(sitting.game, level, edit @rng)
+  square = computer.choose(sitting.contest.game, level, edit @rng)
   sitting.play(square) catch refusal { panic("the computer's move was refused: {refusal}") }
 }
 
 // Returns the computer's level if it's the computer's turn.
 pub fn Sitting.computer_to_play(self) -> Level? {
-  claim result == if is_computers_turn(@game, @computer) { @computer?.level } else { none }
+  claim result == if is_computers_turn(@contest, @computer) { @computer?.level } else { none }
 
   seat = try @computer
-  if not @game.is_over() and @game.turn() == seat.color { seat.level } else { none }
+  if @contest.game.is_over() { return none }
+  if @contest.game.turn() == @contest.color_of(seat.player) { seat.level } else { none }
 }
 
 // The cursor stops at the walls.
@@ -123,27 +132,27 @@ pub fn Sitting.move_cursor(edit self, right: Int, down: Int) {
   if target is some(square) { @cursor = square }
 }
 
-// Returns the game as it would be with a peg at the cursor, or none if none can be pressed there
+// Returns the contest as it would be with a peg at the cursor, or none if none can be pressed there
 // now.
-pub fn Sitting.prospect(self) -> Game? {
+pub fn Sitting.prospect(self) -> Contest? {
   claim (result is not none)
-    == (is_persons_turn(@game, @computer) and @game.film.pegs[@cursor] is none)
-  claim if result is some(next) { is_move(@game, @cursor, next) }
+    == (is_persons_turn(@contest, @computer) and @contest.game.film.pegs[@cursor] is none)
+  claim if result is some(next) { adds_peg(@contest, @cursor, next) }
 
-  if @computer_to_play() is none { @game.after(@cursor) } else { none }
+  if @computer_to_play() is none { @contest.after(@cursor) } else { none }
 }
 
 // Does nothing while it's the computer's turn.
 pub fn Sitting.press_peg(edit self) {
   // A person never moves for the computer.
-  claim if is_computers_turn(old @game, @computer) { self == old self }
+  claim if is_computers_turn(old @contest, @computer) { self == old self }
 
-  // The game becomes exactly what the forecast and the preview were made from, or else stays as it
-  // is.
+  // The contest becomes exactly what the forecast and the preview were made from, or else stays as
+  // it is.
   claim if (old self).prospect() is some(next) {
-    @game == next and @earlier == old @earlier + [old @game] and not @is_previewing
+    @contest == next and @earlier == old @earlier + [old @contest] and not @is_previewing
   } else {
-    @game == old @game and @earlier == old @earlier
+    @contest == old @contest and @earlier == old @earlier
   }
 
   if @computer_to_play() is not none { return }
@@ -159,33 +168,33 @@ pub fn Sitting.press_peg(edit self) {
 fn Sitting.play(edit self, square: Square) {
   claim if succeeds {
     every at in 0..square_count {
-      @swung.has(at) == (@game.film.holders[at] != (old @game).film.holders[at])
+      @swung.has(at) == (@contest.game.film.holders[at] != (old @contest).game.film.holders[at])
     }
   }
 
-  before = @game
+  before = @contest
   is_by_person = @computer_to_play() is none
-  @game.play(square)
+  @contest.play(square)
   if is_by_person { @earlier.push(before) }
   @swung.clear()
-  for at, holder in @game.film.holders {
-    if holder != before.film.holders[at] { @swung.push(at) }
+  for at, holder in @contest.game.film.holders {
+    if holder != before.game.film.holders[at] { @swung.push(at) }
   }
 }
 
 // Takes back the last peg that a person pressed, along with any reply of the computer's.
 pub fn Sitting.undo(edit self) {
   claim if (old @earlier).is_empty() {
-    @game == old @game
+    @contest == old @contest
   } else {
-    @earlier + [@game] == old @earlier
+    @earlier + [@contest] == old @earlier
   }
 
   // It takes back just one of a person's pegs, if there is one, and never adds or moves a peg.
-  claim pegs_by_people(@game, @computer) == max(pegs_by_people(old @game, @computer) - 1, 0)
-  claim has_pegs_of(old @game, @game)
+  claim pegs_by_people(@contest, @computer) == max(pegs_by_people(old @contest, @computer) - 1, 0)
+  claim continues(old @contest, @contest)
 
   @refusal = none
   @swung.clear()
-  if @earlier.pop() is some(before) { @game = before }
+  if @earlier.pop() is some(before) { @contest = before }
 }

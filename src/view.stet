@@ -1,7 +1,7 @@
 // What the screen shows, and what each key does.
 import extra/term_ui as ui
 import extra/tui { Style }
-import ./app { App, Sitting, is_same_game }
+import ./app { App, Sitting, is_same_contest }
 import ./film { Color }
 import ./game { Game }
 import ./grid
@@ -43,7 +43,7 @@ pub fn show(edit app: App) {
   }
 
   // On the board, only the keys for a peg or an undo change the game, or else the computer's reply.
-  claim if not old app.is_menu_open and not is_same_game(app.sitting, old app.sitting) {
+  claim if not old app.is_menu_open and not is_same_contest(app.sitting, old app.sitting) {
     ui.after("reply", _) returned true or any ui.is_pressed(key, mods, _) returned true {
       is_peg_key(key, mods) or is_undo_key(key, mods)
     }
@@ -62,7 +62,7 @@ pub fn show(edit app: App) {
   claim Sitting.press_peg.calls.size <= 1, Sitting.undo.calls.size <= 1
 
   // Without a peg, an undo, a reply or a new start, the game stays as it is.
-  claim is_same_game(app.sitting, old app.sitting)
+  claim is_same_contest(app.sitting, old app.sitting)
     or Sitting.press_peg called
     or Sitting.undo called
     or App.play_for_computer called
@@ -91,7 +91,7 @@ fn game_screen(edit app: App) {
   ui.row(gap: 3, () => {
     board(sitting)
     ui.column(width: :fill, gap: 1, padding: (0, 1), () => {
-      scores(sitting.game)
+      scores(sitting.contest.game)
       status(sitting)
       forecast(sitting)
     })
@@ -106,7 +106,7 @@ fn game_screen(edit app: App) {
   if is_pressed_either(:enter, ' ') { sitting.press_peg() }
   if is_backspace_pressed() or ui.is_pressed(:char('u')) { sitting.undo() }
   if ui.is_pressed(:char('p')) { sitting.is_previewing = not sitting.is_previewing }
-  if ui.after("flash {sitting.game.pegs_played}", flash_time) { sitting.swung.clear() }
+  if ui.after("flash {sitting.contest.game.pegs_played}", flash_time) { sitting.swung.clear() }
   if sitting.computer_to_play() is not none and ui.after("reply", reply_delay) {
     app.play_for_computer()
   }
@@ -125,9 +125,10 @@ fn is_backspace_pressed() -> Bool {
 }
 
 fn board(sitting: Sitting) {
-  shown = if sitting.is_previewing { sitting.prospect() else sitting.game } else { sitting.game }
-  cursor = if sitting.game.is_over() { none } else { some(sitting.cursor) }
-  accents = Accents { cursor, last_peg: sitting.game.last_peg, flashing: sitting.swung }
+  game = sitting.contest.game
+  shown = if sitting.is_previewing { sitting.prospect()?.game else game } else { game }
+  cursor = if game.is_over() { none } else { some(sitting.cursor) }
+  accents = Accents { cursor, last_peg: game.last_peg, flashing: sitting.swung }
   ui.canvas(width: :fixed(picture.width), height: :fixed(picture.height), (edit frame) => {
     picture.draw(edit frame, shown.film, accents)
   })
@@ -155,7 +156,7 @@ fn score_line(holder: Color?, count: Int) -> Text {
 fn ink(color: Color) -> Style { Style { color: :numbered(look_of(color).ink), bold: true } }
 
 fn status(sitting: Sitting) {
-  game = sitting.game
+  game = sitting.contest.game
   match game.outcome() {
     some(:won(color)) => {
       tally = "{game.film.score(color)} squares to {game.film.score(color.rival())}"
@@ -194,8 +195,8 @@ fn forecast(sitting: Sitting) {
   ui.column(() => {
     ui.label("With a peg at {grid.square_name(sitting.cursor)}:")
     for color in Color.all {
-      score = next.film.score(color)
-      gain = score - sitting.game.film.score(color)
+      score = next.game.film.score(color)
+      gain = score - sitting.contest.game.film.score(color)
       change = if gain > 0 { "  +{gain}" } else if gain < 0 { "  {gain}" } else { "" }
       ui.label("{score_line(color, score)}{change}", style: Style {
         color: :numbered(look_of(color).ink),
@@ -207,5 +208,6 @@ fn forecast(sitting: Sitting) {
 fn player_name(sitting: Sitting, color: Color) -> Text {
   name = look_of(color).name
   seat = sitting.computer else return name
-  if seat.color == color { "{name} ({seat.level} computer)" } else { "{name} (you)" }
+  is_computer = seat.player == sitting.contest.player_with(color)
+  if is_computer { "{name} ({seat.level} computer)" } else { "{name} (you)" }
 }

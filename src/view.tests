@@ -23,6 +23,8 @@ fn Terminal.wait(edit self, time: Duration) -> Text {
 
 fn Terminal.sitting(self) -> Sitting { @app.sitting else panic("no game has started") }
 
+fn Terminal.game(self) -> Game { @sitting().contest.game }
+
 // Returns a terminal on which these keys have been typed at the menu.
 fn started(keys: Str) -> Terminal {
   var terminal = Terminal {}
@@ -117,10 +119,10 @@ test "the computer replies after a pause, and the player can't move for it" {
   (key, level) = each(("1", "easy"), ("2", "medium"), ("3", "hard"))
   var terminal = started(key)
   expect shows(terminal.send(" h "), ["Blue ({level} computer) to play."])
-  expect terminal.sitting().game.pegs_played == 1
+  expect terminal.game().pegs_played == 1
   expect shows(terminal.wait(reply_delay), ["Red (you) to play."])
   _ = terminal.wait(1m)
-  expect terminal.sitting().game.pegs_played == 2
+  expect terminal.game().pegs_played == 2
 }
 
 test "the computer opens if the player chooses blue" {
@@ -133,7 +135,7 @@ test "the computer doesn't open the same way in each game of a run" {
   for _ in 0..5 {
     _ = terminal.send("1")
     _ = terminal.wait(reply_delay)
-    openings.add(terminal.sitting().game.last_peg)
+    openings.add(terminal.game().last_peg)
     _ = terminal.send("m")
   }
 
@@ -168,13 +170,13 @@ test "undo takes back one peg between friends, even the last, and skips refused 
 test "undo takes back the computer's reply too, but not its opening" {
   var terminal = started("c1")
   _ = terminal.wait(reply_delay)
-  opening = terminal.sitting().game
+  opening = terminal.game()
   _ = terminal.send(keys_for([if opening.last_peg == 0 { 1 } else { 0 }]))
   _ = terminal.wait(each(0s, reply_delay))  // The reply may not have come yet.
-  expect terminal.sitting().game != opening
+  expect terminal.game() != opening
   _ = terminal.send("uu")
   _ = terminal.wait(1m)
-  expect terminal.sitting().game == opening
+  expect terminal.game() == opening
 }
 
 test "the panel says what a peg at the cursor would do, when one can be pressed there" {
@@ -188,7 +190,7 @@ test "the panel says what a peg at the cursor would do, when one can be pressed 
 test "a preview draws the film that a peg would make, and plays nothing" {
   var terminal = started("f llll")
   expect shows(terminal.send("p"), ["┃[■]║", "Preview is on", "+ Red 63"])
-  expect shows(terminal.send("p"), ["+ [+]║"]) and terminal.sitting().game.pegs_played == 1
+  expect shows(terminal.send("p"), ["+ [+]║"]) and terminal.game().pegs_played == 1
   expect not terminal.send("p h").contains("Preview is on")
 }
 
@@ -257,7 +259,7 @@ fn Pair.wait(edit self) {
   _ = @terminal.wait(reply_delay)
   if not @model.is_menu_open { @model.is_flashing = false }
   if @model.is_reply_due() {
-    @model.add_peg(@terminal.sitting().game.last_peg else panic("there was no reply"))
+    @model.add_peg(@terminal.game().last_peg else panic("there was no reply"))
   }
 
   @expect_alike()
@@ -274,8 +276,9 @@ fn Pair.expect_alike(edit self) {
   }
 
   sitting = @terminal.app.sitting else return
-  expect sitting.game == replay(@model.squares)
-  expect sitting.computer.map(seat => (seat.color, seat.level)) == @model.computer
+  expect sitting.contest.game == replay(@model.squares)
+  computer = sitting.computer.map(seat => (sitting.contest.color_of(seat.player), seat.level))
+  expect computer == @model.computer
   expect sitting.cursor == @model.cursor() and sitting.is_previewing == @model.is_previewing
   if @model.is_menu_open { return }
   expect_board_and_panel(screen, @model)
@@ -419,20 +422,20 @@ test "a finished game against the computer can be undone to its start, one turn 
   for round in reverse 0..10 {
     pair.press([:u])
     pair.wait()
-    expect pair.terminal.sitting().game.pegs_played == first_turn + 2 * round
+    expect pair.terminal.game().pegs_played == first_turn + 2 * round
   }
 
   pair.press([:u])
-  expect pair.terminal.sitting().game.pegs_played == first_turn
+  expect pair.terminal.game().pegs_played == first_turn
 }
 
 test "a game against the computer can be finished again after an undo" {
   var pair = under_way(each(Opponent.blue_computer, Opponent.red_computer), 20, 1)
   pair.press([:u])
-  expect pair.terminal.sitting().game.outcome() is none
+  expect pair.terminal.game().outcome() is none
   pair.press([:space])
   pair.wait()
-  expect pair.terminal.sitting().game.outcome() is not none
+  expect pair.terminal.game().outcome() is not none
 }
 
 test "the smallest window has room for the computer's win, a refusal and the preview's notice" {
