@@ -1,7 +1,7 @@
 // The state of the interface, and what the player can do to it.
 import random
 import ./computer { Level, is_best_move }
-import ./contest { Contest, Player, adds_peg, continues }
+import ./contest { Contest, Player, adds_peg, continues, opens_second_game }
 import ./film { Color }
 import ./game { Refusal }
 import ./grid { Square, square_count }
@@ -24,9 +24,10 @@ pub type Sitting {
   // The contest as it was before each peg that a person pressed.
   earlier: List<Contest> = [],
 }
-  // Nobody changes sides, and only a peg or an undo changes the contest or what undo gives back.
+  // The computer keeps its seat and its level. Only a peg, an undo or the start of game 2 changes
+  // the contest or what undo gives back.
   claim every method { @computer == old @computer }
-  claim every method except [press_peg, play, undo] {
+  claim every method except [press_peg, play, undo, start_second_game] {
     @contest == old @contest and @earlier == old @earlier
   }
   // Undo can reach each peg that a person has on the board, and never hands the computer the turn.
@@ -67,25 +68,27 @@ pub spec fn is_same_contest(one: Sitting?, other: Sitting?) -> Bool {
 }
 
 pub type App {
-  // The menu leaves a game as it is until another is started.
+  // The menu leaves a game or a match as it is until another is started.
   pub sitting: Sitting? = none,
   pub is_menu_open: Bool = true,
-  // The player's color in the next game against the computer.
+  // The color that the player will start with against the computer.
   pub chosen_color: Color = :red,
+  pub is_match_chosen: Bool = false,
   rng: random.Rng,
 }
 
 pub fn App.new(seed: u64) -> App { App { rng: random.new(seed) } }
 
-// Starts a game against the computer, or between two people if there's no level.
+// Starts a game or a match against the computer, or between two people if there's no level.
 pub fn App.start(edit self, level: Level?) {
   claim @sitting is some(sitting)
+    and sitting.contest.is_match == @is_match_chosen
     and sitting.contest.game_number() == 1
     and sitting.contest.game.pegs_played == 0
     and sitting.computer?.level == level
     and sitting.computer?.player != sitting.contest.player_with(@chosen_color)
 
-  contest = Contest.new(is_match: false)
+  contest = Contest.new(@is_match_chosen)
   player = contest.player_with(@chosen_color.rival())
   @sitting = Sitting { contest, computer: level.map(chosen => Seat { player, level: chosen }) }
   @is_menu_open = false
@@ -182,7 +185,24 @@ fn Sitting.play(edit self, square: Square) {
   }
 }
 
-// Takes back the last peg that a person pressed, along with any reply of the computer's.
+// Does nothing unless game 1 of a match is over, and still on the board.
+pub fn Sitting.start_second_game(edit self) {
+  claim if (old @contest).is_between_games() {
+    opens_second_game(old @contest, @contest) and @earlier == old @earlier
+  } else {
+    self == old self
+  }
+
+  if not @contest.is_between_games() { return }
+  @contest.start_second_game()
+  @cursor = grid.center
+  @refusal = none
+  @is_previewing = false
+  @swung.clear()
+}
+
+// Takes back the last peg that a person pressed, along with any reply of the computer's. If that
+// peg was in game 1, game 2 is forgotten.
 pub fn Sitting.undo(edit self) {
   claim if (old @earlier).is_empty() {
     @contest == old @contest

@@ -9,7 +9,8 @@ const rules = [
     + "shortest border that keeps the two colors apart. The walls cost it nothing.",
   "You hold the squares on your side. Those that an equally short film could give to either side "
     + "are neutral, and the film is dashed beside them. After ten pegs each, whoever holds more "
-    + "squares wins.",
+    + "squares wins. A match is the fair way to play: it's two games with the colors swapped, and "
+    + "the greater total wins.",
 ]
 
 pub fn show(edit app: App) {
@@ -23,9 +24,15 @@ pub fn show(edit app: App) {
     })
 
     ui.column(() => {
+      chosen = if app.is_match_chosen { "a match of two games" } else { "a single game" }
+      if choice('t', "Change the type of play. You've chosen {chosen}") {
+        app.is_match_chosen = not app.is_match_chosen
+      }
+
       order = if app.chosen_color is :red { "go first" } else { "have the last peg" }
+      detail = if app.is_match_chosen { " in game 1" } else { ", and {order}" }
       color = "Change color. Against the computer you're {look_of(app.chosen_color).name}"
-      if choice('c', "{color}, and {order}") { app.chosen_color = app.chosen_color.rival() }
+      if choice('c', "{color}{detail}") { app.chosen_color = app.chosen_color.rival() }
       if app.sitting is not none and (choice('b', "Back to the game") or is_escape_pressed()) {
         app.is_menu_open = false
       }

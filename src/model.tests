@@ -24,6 +24,8 @@ pub table Key | typed: Str {
   escape      | "\x1b"
   b           | "b"
   c           | "c"
+  t           | "t"
+  n           | "n"
   one         | "1"
   two         | "2"
   three       | "3"
@@ -34,7 +36,11 @@ pub table Key | typed: Str {
 pub data Model {
   is_menu_open: Bool = true,
   chosen_color: Color = :red,
+  is_match_chosen: Bool = false,
   has_game: Bool = false,
+  is_match: Bool = false,
+  // In game 2, the squares that were played in game 1.
+  first_squares: List<Square>? = none,
   computer: (Color, Level)? = none,
   squares: List<Square> = [],
   column: Int = 4,
@@ -79,6 +85,7 @@ fn Model.press_in_menu(edit self, key: Key) {
     :three => @start(:hard)
     :f => @start(none)
     :c => @chosen_color = if @chosen_color is :red { :blue } else { :red }
+    :t => @is_match_chosen = not @is_match_chosen
     :b | :escape => @is_menu_open = not @has_game
     else => {}
   }
@@ -87,12 +94,22 @@ fn Model.press_in_menu(edit self, key: Key) {
 fn Model.start(edit self, level: Level?) {
   color: Color = if @chosen_color is :red { :blue } else { :red }
   computer = level.map(chosen => (color, chosen))
-  self = Model { is_menu_open: false, chosen_color: @chosen_color, has_game: true, computer }
+  self = Model {
+    is_menu_open: false,
+    chosen_color: @chosen_color,
+    is_match_chosen: @is_match_chosen,
+    has_game: true,
+    is_match: @is_match_chosen,
+    computer,
+  }
 }
 
 fn Model.press_on_board(edit self, key: Key) {
   // A refusal is shown until the cursor or a peg is next touched.
-  if key is not :p | :m | :escape | :b | :c | :one | :two | :three | :f | :x { @refusal = none }
+  if key is not :p | :m | :escape | :b | :c | :t | :n | :one | :two | :three | :f | :x {
+    @refusal = none
+  }
+
   match key {
     :left | :h => @column = max(@column - 1, 0)
     :down | :j => @row = min(@row + 1, 6)
@@ -105,10 +122,21 @@ fn Model.press_on_board(edit self, key: Key) {
       @refusal = if @squares.size == 20 { :game_over } else { :occupied }
     }
     :u | :backspace => @undo()
+    :n => if @is_match and @first_squares is none and @squares.size == 20 {
+      (@first_squares, @squares) = (@squares, [])
+      (@column, @row) = (4, 3)
+      (@is_previewing, @is_flashing, @refusal) = (false, false, none)
+      @swap_colors()
+    }
     :p => @is_previewing = not @is_previewing
     :m | :escape => @is_menu_open = true
     else => {}
   }
+}
+
+fn Model.swap_colors(edit self) {
+  (color, level) = @computer else return
+  @computer = (if color is :red { Color.blue } else { Color.red }, level)
 }
 
 pub fn Model.add_peg(edit self, square: Square) {
@@ -124,6 +152,11 @@ fn Model.undo(edit self) {
       return
     }
   }
+
+  // No person has a peg on the board, so their last one was in game 1, if this is game 2.
+  @squares = @first_squares.take() else return
+  @swap_colors()
+  @undo()
 }
 
 // The forecast and the preview have to show what pressing the peg gives, so they're found that way.
@@ -165,12 +198,19 @@ fn measured_length(film: Film) -> Int {
 
 // Returns every word of the menu below the rules, in order.
 pub fn Model.menu_choices(self) -> Text {
-  role = if @chosen_color is :red { "Red, and go first" } else { "Blue, and have the last peg" }
+  (chosen, role) = match (@is_match_chosen, @chosen_color) {
+    (false, :red) => ("a single game", "Red, and go first")
+    (false, :blue) => ("a single game", "Blue, and have the last peg")
+    (true, :red) => ("a match of two games", "Red in game 1")
+    (true, :blue) => ("a match of two games", "Blue in game 1")
+  }
+
   var lines: List<Text> = [
     "1 Play the computer: easy",
     "2 Play the computer: medium",
     "3 Play the computer: hard",
     "f Play a friend at this keyboard",
+    "t Change the type of play. You've chosen {chosen}",
     "c Change color. Against the computer you're {role}",
   ]
 
@@ -216,6 +256,7 @@ fn Model.status(self, red: Int, blue: Int) -> Text {
     return "{@player(if @squares.size % 2 == 0 { :red } else { :blue })} to play."
   }
 
+  if @is_match { return @match_status(red, blue) }
   if red == blue {
     return "It's a draw, {red} squares each. Press m for a new game."
   }
@@ -224,8 +265,43 @@ fn Model.status(self, red: Int, blue: Int) -> Text {
   "{winner} wins, {max(red, blue)} squares to {min(red, blue)}! Press m for a new game."
 }
 
+fn Model.match_status(self, red: Int, blue: Int) -> Text {
+  number = if @first_squares is none { 1 } else { 2 }
+  tally = if red > blue {
+    "Red won game {number}, {red} squares to {blue}."
+  } else if blue > red {
+    "Blue won game {number}, {blue} squares to {red}."
+  } else {
+    "Game {number} was drawn, {red} squares each."
+  }
+
+  if number == 1 { return "{tally} Press n to start game 2." }
+  "{tally} {@match_result()} Press m for a new game or match."
+}
+
+fn Model.match_result(self) -> Text {
+  film = replay(@squares).film
+  (red, blue) = (@total(:red, film), @total(:blue, film))
+  if red == blue { return "The match is a draw, {red} each." }
+  color: Color = if red > blue { :red } else { :blue }
+  rest = "the match, {max(red, blue)} to {min(red, blue)}!"
+  (seated, level) = @computer else return "{@friend(color)} wins {rest}"
+  if seated == color { "The {level.name} computer wins {rest}" } else { "You win {rest}" }
+}
+
+// The total of whoever has this color now, with this film on the board.
+fn Model.total(self, color: Color, film: Film) -> Int {
+  first = @first_squares else return held(film, color)
+  held(film, color) + held(replay(first).film, if color is :red { :blue } else { :red })
+}
+
+fn Model.friend(self, color: Color) -> Text {
+  if (color is :red) == (@first_squares is none) { "Player 1" } else { "Player 2" }
+}
+
 fn Model.player(self, color: Color) -> Text {
   name = if color is :red { "Red" } else { "Blue" }
+  if @is_match and @computer is none { return "{name} ({@friend(color)})" }
   (seated, level) = @computer else return name
   if seated == color { "{name} ({level.name} computer)" } else { "{name} (you)" }
 }

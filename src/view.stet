@@ -2,6 +2,7 @@
 import extra/term_ui as ui
 import extra/tui { Style }
 import ./app { App, Sitting, is_same_contest }
+import ./contest { MatchResult }
 import ./film { Color }
 import ./game { Game }
 import ./grid
@@ -28,6 +29,10 @@ spec fn is_undo_key(key: tui.Key, mods: tui.Mods) -> Bool {
   (key, mods) is (:backspace | :char('u'), :plain) | (:char('h'), :ctrl)
 }
 
+spec fn is_next_game_key(key: tui.Key, mods: tui.Mods) -> Bool {
+  (key, mods) is (:char('n'), :plain)
+}
+
 // This runs again after every key or timer, so change the state only inside a handler, such as
 // `if ui.is_pressed(…)` or `if ui.every(…)`.
 pub fn show(edit app: App) {
@@ -42,14 +47,15 @@ pub fn show(edit app: App) {
       and mods is :plain
   }
 
-  // On the board, only the keys for a peg or an undo change the game, or else the computer's reply.
+  // On the board, only the keys for a peg, an undo or game 2 change the contest, or else the
+  // computer's reply.
   claim if not old app.is_menu_open and not is_same_contest(app.sitting, old app.sitting) {
     ui.after("reply", _) returned true or any ui.is_pressed(key, mods, _) returned true {
-      is_peg_key(key, mods) or is_undo_key(key, mods)
+      is_peg_key(key, mods) or is_undo_key(key, mods) or is_next_game_key(key, mods)
     }
   }
 
-  // None of those three stands in for another, and no key counts twice.
+  // None of those four stands in for another, and no key counts twice.
   claim before Sitting.press_peg(_) {
     last ui.is_pressed(key, mods, _) returned true and is_peg_key(key, mods)
   }
@@ -58,13 +64,18 @@ pub fn show(edit app: App) {
     last ui.is_pressed(key, mods, _) returned true and is_undo_key(key, mods)
   }
 
+  claim before Sitting.start_second_game(_) {
+    last ui.is_pressed(key, mods, _) returned true and is_next_game_key(key, mods)
+  }
+
   claim before App.play_for_computer(_) { ui.after("reply", _) returned true }
   claim Sitting.press_peg.calls.size <= 1, Sitting.undo.calls.size <= 1
 
-  // Without a peg, an undo, a reply or a new start, the game stays as it is.
+  // Without a peg, an undo, a reply or a new start, the contest stays as it is.
   claim is_same_contest(app.sitting, old app.sitting)
     or Sitting.press_peg called
     or Sitting.undo called
+    or Sitting.start_second_game called
     or App.play_for_computer called
     or App.start called
 
@@ -90,11 +101,7 @@ fn game_screen(edit app: App) {
   edit sitting = app.sitting else panic("the menu stays open until there's a game")
   ui.row(gap: 3, () => {
     board(sitting)
-    ui.column(width: :fill, gap: 1, padding: (0, 1), () => {
-      scores(sitting.contest.game)
-      status(sitting)
-      forecast(sitting)
-    })
+    if sitting.contest.is_match { match_panel(sitting) } else { single_game_panel(sitting) }
   })
 
   ui.label("arrows move  space peg  p preview  u undo  m menu and rules  q quit", style: muted)
@@ -105,6 +112,7 @@ fn game_screen(edit app: App) {
   if is_pressed_either(:right, 'l') { sitting.move_cursor(1, 0) }
   if is_pressed_either(:enter, ' ') { sitting.press_peg() }
   if is_backspace_pressed() or ui.is_pressed(:char('u')) { sitting.undo() }
+  if ui.is_pressed(:char('n')) { sitting.start_second_game() }
   if ui.is_pressed(:char('p')) { sitting.is_previewing = not sitting.is_previewing }
   if ui.after("flash {sitting.contest.game.pegs_played}", flash_time) { sitting.swung.clear() }
   if sitting.computer_to_play() is not none and ui.after("reply", reply_delay) {
@@ -134,6 +142,29 @@ fn board(sitting: Sitting) {
   })
 }
 
+fn single_game_panel(sitting: Sitting) {
+  ui.column(width: :fill, gap: 1, padding: (0, 1), () => {
+    scores(sitting.contest.game)
+    status(sitting)
+    preview_notice(sitting)
+    forecast(sitting)
+  })
+}
+
+// A match has more to say in the same room, so it has fewer gaps. At its fullest, this takes every
+// row beside the board.
+fn match_panel(sitting: Sitting) {
+  ui.column(width: :fill, gap: 1, () => {
+    ui.column(() => scores(sitting.contest.game))
+    ui.column(() => {
+      if sitting.contest.game.is_over() { match_ending(sitting) } else { status(sitting) }
+      preview_notice(sitting)
+    })
+
+    forecast(sitting)
+  })
+}
+
 fn scores(game: Game) {
   ui.column(() => {
     ui.label("      Squares  Pegs left", style: muted)
@@ -159,8 +190,7 @@ fn status(sitting: Sitting) {
   game = sitting.contest.game
   match game.outcome() {
     some(:won(color)) => {
-      tally = "{game.film.score(color)} squares to {game.film.score(color.rival())}"
-      ui.text("{player_name(sitting, color)} wins, {tally}!", style: ink(color))
+      ui.text("{player_name(sitting, color)} wins, {tally(game, color)}!", style: ink(color))
     }
     some(:draw) => ui.text("It's a draw, {game.film.score(:red)} squares each.", style: bold)
     none => ui.text("{player_name(sitting, game.turn())} to play.", style: ink(game.turn()))
@@ -177,6 +207,47 @@ fn status(sitting: Sitting) {
   }
 }
 
+// Says how either game of a match ended, and what comes next.
+fn match_ending(sitting: Sitting) {
+  game = sitting.contest.game
+  number = sitting.contest.game_number()
+  if game.outcome() is some(:won(color)) {
+    ui.text("{look_of(color).name} won game {number}, {tally(game, color)}.")
+  } else {
+    ui.text("Game {number} was drawn, {game.film.score(:red)} squares each.")
+  }
+
+  if sitting.contest.match_result() is some(ending) {
+    match_result(sitting, ending)
+    ui.text("Press m for a new game or match.")
+  } else {
+    ui.text("Press n to start game 2.", style: bold)
+  }
+
+  refusal(sitting)
+}
+
+fn match_result(sitting: Sitting, ending: MatchResult) {
+  contest = sitting.contest
+  match ending {
+    :won(player) => {
+      who_wins = match sitting.computer {
+        none => "Player {player.number} wins"
+        some(seat) if seat.player == player => "The {seat.level} computer wins"
+        some(_) => "You win"
+      }
+
+      totals = "{contest.total(player)} to {contest.total(player.rival())}"
+      ui.text("{who_wins} the match, {totals}!", style: ink(contest.color_of(player)))
+    }
+    :draw => ui.text("The match is a draw, {contest.total(:one)} each.", style: bold)
+  }
+}
+
+fn tally(game: Game, winner: Color) -> Text {
+  "{game.film.score(winner)} squares to {game.film.score(winner.rival())}"
+}
+
 fn refusal(sitting: Sitting) {
   reason = sitting.refusal else return
   ui.text(match reason {
@@ -185,12 +256,14 @@ fn refusal(sitting: Sitting) {
   })
 }
 
-// Says what a peg at the cursor would do, since the shortest film is hard to see by eye.
-fn forecast(sitting: Sitting) {
+fn preview_notice(sitting: Sitting) {
   if sitting.is_previewing {
     ui.label(" Preview is on: p turns it off", style: reverse_video)
   }
+}
 
+// Says what a peg at the cursor would do, since the shortest film is hard to see by eye.
+fn forecast(sitting: Sitting) {
   next = sitting.prospect() else return
   ui.column(() => {
     ui.label("With a peg at {grid.square_name(sitting.cursor)}:")
@@ -207,7 +280,10 @@ fn forecast(sitting: Sitting) {
 
 fn player_name(sitting: Sitting, color: Color) -> Text {
   name = look_of(color).name
-  seat = sitting.computer else return name
-  is_computer = seat.player == sitting.contest.player_with(color)
-  if is_computer { "{name} ({seat.level} computer)" } else { "{name} (you)" }
+  player = sitting.contest.player_with(color)
+  match sitting.computer {
+    none => if sitting.contest.is_match { "{name} (Player {player.number})" } else { name }
+    some(seat) if seat.player == player => "{name} ({seat.level} computer)"
+    some(_) => "{name} (you)"
+  }
 }

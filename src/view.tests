@@ -270,6 +270,7 @@ fn Pair.expect_alike(edit self) {
   screen = frame.text()
   expect @terminal.app.is_menu_open == @model.is_menu_open
   expect @terminal.app.chosen_color == @model.chosen_color
+  expect @terminal.app.is_match_chosen == @model.is_match_chosen
   expect (@terminal.app.sitting is not none) == @model.has_game
   if @model.is_menu_open {
     expect single_spaced(screen).ends_with(@model.menu_choices())
@@ -321,37 +322,50 @@ table Opponent  | keys: List<Key> {
   red_computer  | [:c, :one]
 }
 
-// Returns a game in which this many pegs are in. People press theirs in random squares. The window
-// is the smallest that's meant to show everything.
-fn under_way(opponent: Opponent, pegs: Int, seed: u64) -> Pair {
+type Stage = single_game | first_game | second_game
+
+// Returns a game in which this many pegs are in. The window is the smallest that's meant to show
+// everything.
+fn under_way(opponent: Opponent, pegs: Int, seed: u64, stage: Stage = :single_game) -> Pair {
   terminal = Terminal { app: App.new(seed), session: ui.Session.new((80, 22)) }
   var pair = Pair { terminal }, rng = random.new(seed)
+  if stage is not :single_game { pair.press([:t]) }
   pair.press(opponent.keys)
-  while pair.model.squares.size < pegs {
-    if pair.model.is_reply_due() {
-      pair.wait()
-    } else {
-      pair.move_to(rng.below(63))
-      pair.press([:space])
-    }
+  if stage is :second_game {
+    pair.play_until(20, edit rng)
+    pair.press([:n])
   }
 
+  pair.play_until(pegs, edit rng)
   pair
 }
 
-// Pegs and undos have steps of their own, since single keys would seldom get far into a game.
-type Step = key(Key) | right_after_escape(Key) | peg_at(Square) | undo | wait
+// People press their pegs in random squares.
+fn Pair.play_until(edit self, pegs: Int, edit rng: random.Rng) {
+  while @model.squares.size < pegs {
+    if @model.is_reply_due() {
+      @wait()
+    } else {
+      @move_to(rng.below(63))
+      @press([:space])
+    }
+  }
+}
+
+// Pegs, undos and n have steps of their own, since single keys would seldom get far into a game.
+type Step = key(Key) | right_after_escape(Key) | peg_at(Square) | undo | next_game | wait
 type Steps = List<Step> where it.size <= 40
 type PegCount = Int where 0 <= it <= 20
 
-test "any keys and pauses, from any stage of a game, do what the model says" (
+test "any keys and pauses, from any stage of a game or match, do what the model says" (
   opponent: Opponent,
+  stage: Stage,
   pegs: PegCount,
   seed: u64,
   steps: Steps,
 ) {
   set_time_limit(120s)
-  var pair = under_way(opponent, pegs, seed)
+  var pair = under_way(opponent, pegs, seed, stage)
   for step in steps {
     match step {
       :key(key) => pair.press([key])
@@ -361,6 +375,7 @@ test "any keys and pauses, from any stage of a game, do what the model says" (
         pair.press([:space])
       }
       :undo => pair.press([:u])
+      :next_game => pair.press([:n])
       :wait => pair.wait()
     }
   }
@@ -371,6 +386,21 @@ test "each key does what the model says, on either player's turn and on either s
   pair.press(each<List<Key>>([], [:l], [:l, :p], [:m]))
   pair.press([each(Key.all)])
   pair.wait()
+}
+
+test "each key does what the model says as either game of a match ends, and as game 2 begins" {
+  set_time_limit(120s)
+  (stage, pegs) =
+    each<(Stage, Int)>((:first_game, 20), (:second_game, 0), (:second_game, 1), (:second_game, 20))
+  var start = under_way(each(Opponent.all), pegs, 1, stage)
+  start.press([:p])
+  if pegs == 20 { start.press([:space]) }
+  for key in Key.all {
+    terminal = Terminal { app: start.terminal.app, session: ui.Session.new((80, 22)) }
+    var pair = Pair { terminal, model: start.model }
+    pair.press([key])
+    pair.wait()
+  }
 }
 
 test "q quits, and any other key that the model doesn't know does nothing" {
@@ -426,6 +456,19 @@ test "a finished game against the computer can be undone to its start, one turn 
   }
 
   pair.press([:u])
+  expect pair.terminal.game().pegs_played == first_turn
+}
+
+test "a finished match can be undone to its start, one turn at a time" {
+  (opponent, turns, first_turn) =
+    each<(Opponent, Int, Int)>((:friend, 40, 0), (:blue_computer, 20, 0), (:red_computer, 20, 1))
+  var pair = under_way(opponent, 20, 1, :second_game)
+  for _ in 0..turns {
+    pair.press([:u])
+    pair.wait()
+  }
+
+  expect pair.terminal.sitting().contest.game_number() == 1
   expect pair.terminal.game().pegs_played == first_turn
 }
 
