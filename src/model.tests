@@ -225,6 +225,7 @@ pub fn Model.panel(self) -> Text {
   (red, blue, length) = (held(film, :red), held(film, :blue), measured_length(film))
   place = "{Char(u8('a' + @column))}{@row + 1}"
   var lines: List<Text> = [
+    if @is_match { @match_table(film) } else { "" },
     "Squares Pegs left",
     "+ Red {red} {"● ".repeat(10 - (@squares.size + 1) / 2)}",
     "~ Blue {blue} {"■ ".repeat(10 - @squares.size / 2)}",
@@ -237,12 +238,32 @@ pub fn Model.panel(self) -> Text {
   if @refusal == :game_over { lines.push("All the pegs are in.") }
   if @is_previewing { lines.push("Preview is on: p turns it off") }
   if @film_after_pressing() is some(next) {
+    is_second_game = @first_squares is not none
     lines.push("With a peg at {place}:")
+    if is_second_game { lines.push("Total") }
     lines.push("+ Red {with_change(red, held(next, :red))}")
+    if is_second_game { lines.push("{@owner(:red)} {@total(:red, next)}") }
     lines.push("~ Blue {with_change(blue, held(next, :blue))}")
+    if is_second_game { lines.push("{@owner(:blue)} {@total(:blue, next)}") }
   }
 
   lines.join(" ")
+}
+
+// Whoever was Red in game 1 comes first.
+fn Model.match_table(self, film: Film) -> Text {
+  var rows = Color.all.map(color => {
+    aside = if @computer is some((seated, level)) and seated == color {
+      "({level.name})"
+    } else {
+      ""
+    }
+
+    "{@owner(color)} {aside} {if color is :red { "Red" } else { "Blue" }} {@total(color, film)}"
+  })
+
+  if @first_squares is not none { rows.reverse() }
+  "Match, game {if @first_squares is none { 1 } else { 2 }} of 2 Color Total {rows.join(" ")}"
 }
 
 fn with_change(now: Int, next: Int) -> Text {
@@ -285,7 +306,7 @@ fn Model.match_result(self) -> Text {
   if red == blue { return "The match is a draw, {red} each." }
   color: Color = if red > blue { :red } else { :blue }
   rest = "the match, {max(red, blue)} to {min(red, blue)}!"
-  (seated, level) = @computer else return "{@friend(color)} wins {rest}"
+  (seated, level) = @computer else return "{@owner(color)} wins {rest}"
   if seated == color { "The {level.name} computer wins {rest}" } else { "You win {rest}" }
 }
 
@@ -295,13 +316,17 @@ fn Model.total(self, color: Color, film: Film) -> Int {
   held(film, color) + held(replay(first).film, if color is :red { :blue } else { :red })
 }
 
-fn Model.friend(self, color: Color) -> Text {
+fn Model.owner(self, color: Color) -> Text {
+  if @computer is some((seated, _)) {
+    return if seated == color { "Computer" } else { "You" }
+  }
+
   if (color is :red) == (@first_squares is none) { "Player 1" } else { "Player 2" }
 }
 
 fn Model.player(self, color: Color) -> Text {
   name = if color is :red { "Red" } else { "Blue" }
-  if @is_match and @computer is none { return "{name} ({@friend(color)})" }
+  if @is_match and @computer is none { return "{name} ({@owner(color)})" }
   (seated, level) = @computer else return name
   if seated == color { "{name} ({level.name} computer)" } else { "{name} (you)" }
 }

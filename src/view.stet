@@ -2,7 +2,7 @@
 import extra/term_ui as ui
 import extra/tui { Style }
 import ./app { App, Sitting, is_same_contest }
-import ./contest { MatchResult }
+import ./contest { MatchResult, Player }
 import ./film { Color }
 import ./game { Game }
 import ./grid
@@ -155,6 +155,7 @@ fn single_game_panel(sitting: Sitting) {
 // row beside the board.
 fn match_panel(sitting: Sitting) {
   ui.column(width: :fill, gap: 1, () => {
+    totals(sitting)
     ui.column(() => scores(sitting.contest.game))
     ui.column(() => {
       if sitting.contest.game.is_over() { match_ending(sitting) } else { status(sitting) }
@@ -162,6 +163,21 @@ fn match_panel(sitting: Sitting) {
     })
 
     forecast(sitting)
+  })
+}
+
+// Each player keeps their row for the whole match, so a total doesn't move when the colors swap.
+fn totals(sitting: Sitting) {
+  contest = sitting.contest
+  ui.column(() => {
+    ui.label("Match, game {contest.game_number()} of 2  Color  Total", style: muted)
+    for player in Player.all {
+      var name = short_name(sitting, player)
+      if sitting.computer is some(seat) and seat.player == player { name += " ({seat.level})" }
+      color = contest.color_of(player)
+      total = "{contest.total(player)}".pad_start(7)
+      ui.label("{name.pad_end(20)}{look_of(color).name.pad_end(5)}{total}", style: ink(color))
+    }
   })
 }
 
@@ -237,8 +253,8 @@ fn match_result(sitting: Sitting, ending: MatchResult) {
         some(_) => "You win"
       }
 
-      totals = "{contest.total(player)} to {contest.total(player.rival())}"
-      ui.text("{who_wins} the match, {totals}!", style: ink(contest.color_of(player)))
+      score = "{contest.total(player)} to {contest.total(player.rival())}"
+      ui.text("{who_wins} the match, {score}!", style: ink(contest.color_of(player)))
     }
     :draw => ui.text("The match is a draw, {contest.total(:one)} each.", style: bold)
   }
@@ -265,17 +281,29 @@ fn preview_notice(sitting: Sitting) {
 // Says what a peg at the cursor would do, since the shortest film is hard to see by eye.
 fn forecast(sitting: Sitting) {
   next = sitting.prospect() else return
+  has_totals = next.game_number() == 2
   ui.column(() => {
-    ui.label("With a peg at {grid.square_name(sitting.cursor)}:")
+    heading = "With a peg at {grid.square_name(sitting.cursor)}:"
+    ui.label(if has_totals { "{heading.pad_end(27)}Total" } else { heading })
     for color in Color.all {
       score = next.game.film.score(color)
       gain = score - sitting.contest.game.film.score(color)
       change = if gain > 0 { "  +{gain}" } else if gain < 0 { "  {gain}" } else { "" }
-      ui.label("{score_line(color, score)}{change}", style: Style {
-        color: :numbered(look_of(color).ink),
-      })
+      var line = "{score_line(color, score)}{change}"
+      if has_totals {
+        player = next.player_with(color)
+        total = "{next.total(player)}".pad_start(4)
+        line = "{line.pad_end(20)}{short_name(sitting, player).pad_end(8)}{total}"
+      }
+
+      ui.label(line, style: Style { color: :numbered(look_of(color).ink) })
     }
   })
+}
+
+fn short_name(sitting: Sitting, player: Player) -> Text {
+  seat = sitting.computer else return "Player {player.number}"
+  if seat.player == player { "Computer" } else { "You" }
 }
 
 fn player_name(sitting: Sitting, color: Color) -> Text {
