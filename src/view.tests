@@ -1,8 +1,10 @@
 // A Session runs the view with no terminal.
 import random
 import extra/tui { Frame }
+import ./computer { choose }
 import ./grid { Square }
 import ./model { Key, Model, replay }
+import ./samples { game_a, game_b, game_c }
 
 type Terminal { app: App = App.new(1), session: ui.Session = ui.Session.new((80, 24)) }
 
@@ -207,7 +209,7 @@ test "a preview says that it's on, even over a square that's taken" {
 }
 
 test "nothing is cut off at the size that a smaller window asks for" {
-  var terminal = started(each("", "fp", "3 ", "fcm"))
+  var terminal = started(each("", "fp", "3 ", "fcm", "tfcm", "tfp", "t2 p"))
   terminal.session.resize((79, 22))
   expect shows(terminal.send(""), ["Enlarge the window to 80×22"])
   terminal.session.resize((80, 22))
@@ -488,4 +490,185 @@ test "the smallest window has room for the computer's win, a refusal and the pre
   pair.wait()
   pair.press([:space])
   expect shows(pair.terminal.send(""), ["squares to 10!", "All the pegs are in.", "Preview is on"])
+}
+
+// Starts the program afresh in the smallest window, and presses these keys.
+fn afresh(keys: [Key]) -> Pair {
+  var pair = Pair { terminal: Terminal { session: ui.Session.new((80, 22)) } }
+  pair.press(keys)
+  pair
+}
+
+fn Pair.play(edit self, squares: [Square]) {
+  for square in squares {
+    @move_to(square)
+    @press([:space])
+  }
+}
+
+fn Pair.finish_game(edit self) {
+  var rng = random.new(1)
+  @play_until(20, edit rng)
+}
+
+fn Pair.expect_shown(edit self, phrases: [Str], but_not: [Str] = []) {
+  words = single_spaced(@terminal.send(""))
+  for phrase in phrases { expect words.contains(phrase) }
+  for phrase in but_not { expect not words.contains(phrase) }
+}
+
+// Returns a match between friends in which this was game 1, and game 2 has just started.
+fn second_game_after(first: [Square]) -> Pair {
+  var pair = afresh([:t, :f])
+  pair.play(first)
+  pair.press([:n])
+  pair
+}
+
+test "the menu explains a match, and opens with a single game chosen" {
+  var pair = afresh([])
+  pair.expect_shown([
+    "A match is the fair way to play: it's two games with the colors swapped",
+    "and the greater total wins.",
+    "You've chosen a single game",
+  ])
+  pair.press([:t])
+  pair.expect_shown(["You've chosen a match"])
+}
+
+test "the greater total wins a match, though each player won a game" {
+  var pair = afresh([:t, :f])
+  pair.play(game_a)
+  pair.press([:space])
+  pair.expect_shown(
+    [
+      "game 1 of 2",
+      "Player 1 Red 35",
+      "Player 2 Blue 28",
+      "Red won game 1, 35 squares to 28.",
+      "Press n to start game 2.",
+    ],
+    but_not: ["the match", "draw"],
+  )
+
+  pair.press([:n])
+  pair.expect_shown(["Player 1 Blue 35", "Player 2 Red 28", "Red (Player 2) to play."])
+  pair.play(game_b[..19])
+  pair.move_to(samples.square("c5"))
+  pair.expect_shown(["Player 1 Blue 49", "Player 2 Red 70", "Player 1 50", "Player 2 69"])
+  pair.press([:space])
+  pair.expect_shown(["game 2 of 2", "Player 2 wins the match, 69 to 50!"])
+}
+
+test "equal totals draw a match, and undo takes back its result" {
+  var pair = second_game_after(game_a)
+  pair.play(game_a)
+  pair.press([:n])
+  pair.expect_shown(["The match is a draw, 63 each."])
+  pair.press([:u])
+  expect pair.terminal.game() == replay(game_a[..19])
+  pair.expect_shown(["game 2 of 2", "Blue (Player 1) to play."], but_not: ["draw", "wins"])
+}
+
+test "a total of three digits shows whole, along with a preview's notice and a refusal" {
+  var pair = second_game_after(game_c)
+  pair.press([:space, :p, :space])
+  pair.expect_shown([
+    "Player 1 Blue 10",
+    "Player 2 Red 116",
+    "Preview is on: p turns it off",
+    "There's already a peg at e4.",
+  ])
+  pair.move_to(samples.square("a1"))
+  pair.expect_shown(["Player 1 11", "Player 2 115", "Preview is on: p turns it off"])
+}
+
+test "undo returns to game 1, which counts as it's finished this time" {
+  var pair = second_game_after(game_a)
+  pair.press([:space, :u])
+  pair.expect_shown(["game 2 of 2", "Neutral 63"])
+  pair.press([:u, :n])
+  expect pair.terminal.game() == replay(game_a[..19])
+  pair.expect_shown(["game 1 of 2", "Blue (Player 2) to play."])
+  pair.play([samples.square("c5")])
+  pair.expect_shown(["Red won game 1, 34 squares to 29."])
+  pair.press([:n])
+  pair.play(game_a)
+  pair.expect_shown(["Player 2 wins the match, 64 to 62!"])
+}
+
+test "the computer opens game 2 after n, and undo returns to game 1 before or after that peg" {
+  var pair = afresh([:t, :two])
+  pair.finish_game()
+  first = pair.model.squares
+  _ = pair.terminal.wait(1h)
+  expect pair.terminal.game() == replay(first)
+
+  pair.press([:n])
+  _ = pair.terminal.wait(reply_delay - 1ms)
+  pair.expect_shown(["Neutral 63", "Red (medium computer) to play."])
+  if each(false, true) {
+    expect shows(pair.terminal.wait(1ms), ["+ Red 63", "Blue (you) to play."])
+  }
+
+  pair.press([:u])
+  expect shows(pair.terminal.wait(1h), ["game 1 of 2", "Red (you) to play."])
+  expect pair.terminal.game() == replay(first[..18])
+}
+
+test "a player who was Blue opens game 2, and undo gives back their last peg of game 1" {
+  var pair = afresh([:c, :t, :one])
+  pair.finish_game()
+  first = pair.model.squares
+  pair.press([:n])
+  expect shows(pair.terminal.wait(1h), ["game 2 of 2", "Neutral 63", "Red (you) to play."])
+  pair.press([:u])
+  pair.expect_shown(["game 1 of 2", "Blue (you) to play."])
+  expect pair.terminal.game() == replay(first[..19])
+}
+
+test "the menu keeps a match, and its choices apply only to what's started next" {
+  var pair = afresh([:t, :one])
+  pair.finish_game()
+  screen = pair.terminal.send("")
+  pair.press([:m, :n, :t, :c, :b])
+  expect pair.terminal.send("") == screen
+  pair.press([:n])
+  pair.expect_shown(["game 2 of 2", "You Blue"])
+
+  pair.press([:m, :f])
+  pair.play(game_a)
+  pair.press([:n])
+  pair.expect_shown(["Red wins, 35 squares to 28!"], but_not: ["Total", "Match", "match", "Player"])
+}
+
+test "the smallest window has room for each ending of a match, a refusal and the preview's notice" {
+  var pair = afresh(each<List<Key>>([:t, :f], [:t, :two], [:c, :t, :two]))
+  for _ in 0..2 {
+    pair.press([:n])
+    pair.finish_game()
+    pair.press([:p, :space])
+    pair.expect_shown(["All the pegs are in.", "Preview is on: p turns it off"], but_not: ["…"])
+  }
+}
+
+test "a drawn game is announced in a match" {
+  mirrored = List.filled_by(20, peg => Square(if peg % 2 == 0 { peg / 2 } else { 62 - peg / 2 }))
+  var pair = second_game_after(game_a)
+  pair.play(mirrored)
+  pair.expect_shown(["Game 2 was drawn, 18 squares each.", "Player 1 wins the match, 53 to 46!"])
+}
+
+test "a player who looks further ahead than the computer is told that they won the match" {
+  var pair = afresh(each<List<Key>>([:t, :one], [:c, :t, :one])), rng = random.new(1)
+  for _ in 0..40 {
+    pair.press([:n])
+    if pair.model.is_reply_due() {
+      pair.wait()
+    } else {
+      pair.play([choose(pair.terminal.game(), :medium, edit rng)])
+    }
+  }
+
+  pair.expect_shown(["You win the match"])
 }
