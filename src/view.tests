@@ -616,6 +616,13 @@ test "the computer opens game 2 after n, and undo returns to game 1 before or af
   expect pair.terminal.game() == replay(first[..18])
 }
 
+test "the computer opens game 2 even if n comes at the moment of its last peg in game 1" {
+  var pair = under_way(:blue_computer, 19, 1, :first_game)
+  pair.terminal.session.advance(reply_delay)
+  expect shows(pair.terminal.send("n"), ["game 2 of 2", "Neutral 63"])
+  expect shows(pair.terminal.wait(reply_delay), ["+ Red 63", "Blue (you) to play."])
+}
+
 test "a player who was Blue opens game 2, and undo gives back their last peg of game 1" {
   var pair = afresh([:c, :t, :one])
   pair.finish_game()
