@@ -28,6 +28,7 @@ It needs a terminal of 80 columns by 22 rows.
     tmp/main
 
 At the menu, `1`, `2` or `3` starts a game against the computer, and `f` one against a friend.
+Before that, `t` switches between a single game and a match, and `c` changes your color.
 
 | Key | What it does |
 |-|-|
@@ -35,11 +36,24 @@ At the menu, `1`, `2` or `3` starts a game against the computer, and `f` one aga
 | Space or Enter | Press a peg |
 | `p` | Preview the film that a peg at the cursor would make |
 | `u` or Backspace | Take back a peg |
+| `n` | Start game 2 of a match, once game 1 has ended |
 | `m` or Esc | Open the menu, for the rules or a new game |
 | `q` | Quit |
 
 A bubble costs the film four edges in the open, three by a wall and two in a corner. So spread your
 pegs until going around them all is shorter than bubbling each one.
+
+## Matches
+Between casual players, whoever has the last peg usually wins. So the fair way to play is a match:
+two games with the colors swapped, which gives both players a last peg.
+
+- Red starts both games. Between friends, Player 1 is Red in game 1 and Player 2 in game 2. Against
+  the computer, you have your chosen color in game 1.
+- When game 1 ends, its board stays until you press `n`.
+- Your total is the squares that you hold now, and in game 2 also those that you held when game 1
+  ended. The panel shows both totals, and in game 2 so does the forecast.
+- After game 2 the greater total wins, whoever won each game. Equal totals are a draw.
+- Undo runs back through the whole match. Going back into game 1 forgets game 2.
 
 ## What's proved
 For every arrangement of pegs:
@@ -55,16 +69,24 @@ For every game:
 - There's a result exactly when both have played ten pegs. Whoever holds more squares wins, and
   otherwise it's a draw.
 
+For every match:
+- Game 2 starts on an empty frame, and only after game 1's last peg. A single game has no game 2.
+- Each player is Red in one game and Blue in the other.
+- A player's total is exactly their own squares from the games so far.
+- There's a result exactly when game 2's last peg is in. The greater total wins, and otherwise it's
+  a draw. So two games that end alike are always a draw.
+
 At the keyboard:
 - A person never moves for the computer, nor the computer for a person.
-- Pressing a peg gives exactly the game that the forecast and the preview are worked out from. If
-  there's none, the game stays as it is.
-- Undo gives back exactly the game from before a person's last peg, even once the game has ended.
-  With no such peg, the game stays as it is.
-- Only Space, Enter, `u`, Backspace and the computer's reply change a game on the board, so the
-  cursor and the preview never do. In the menu a game stays as it is, unless `1`, `2`, `3` or `f`
-  starts another.
-- Only Space or Enter presses a person's peg, and only `u` or Backspace takes one back.
+- Pressing a peg gives exactly the game or match that the forecast and the preview are worked out
+  from. If there's none, it stays as it is.
+- Undo gives back exactly the game or match from before a person's last peg, with its colors and
+  totals, even after the result or from game 2. With no such peg, it stays as it is.
+- Only Space, Enter, `u`, Backspace, `n` and the computer's reply change a game or match on the
+  board, so the cursor and the preview never do. In the menu it stays as it is, unless `1`, `2`, `3`
+  or `f` starts another.
+- Only Space or Enter presses a person's peg, and only `u` or Backspace takes one back. Only `n`
+  starts game 2, and only between the games.
 - While the board shows the computer's turn, the timer for its reply is set. When that runs out, the
   computer is asked for its move.
 
@@ -73,16 +95,16 @@ For the computer, in every position:
 - No other square would guarantee it a greater lead, as far ahead as its level looks.
 
 ## Where the proofs stop
-They end at the game's state, and don't cover what's drawn from it. They take the terminal
-library's word for which key was pressed and which timer ran out, and assume that there's enough
-memory and stack. They don't say how long the computer thinks.
+They end at the state of the game or match, and don't cover what's drawn from it. They take the
+terminal library's word for which key was pressed and which timer ran out, and assume that there's
+enough memory and stack. They don't say how long the computer thinks.
 
 ## What's only tested
 - **That each key does its job, and that the computer's pause ends.** Random keys and pauses, from
-  every stage of a game, are compared with a plain model after each step.
+  every stage of a game or match, are compared with a plain model after each step.
 - **What the screen says.** The same test compares the board and every word beside it, at 80 by 22:
-  the scores, the film's length, the result, the forecast and the preview. It also compares the
-  squares that flash, and the menu's choices.
+  the scores, the totals and whose they are, the film's length, the result, the forecast and the
+  preview. It also compares the squares that flash, and the menu's choices.
 - **The picture.** Random boards check each peg, holder and color, solid and dashed film, the
   joints, the walls and the labels.
 - **The computer's levels.** They look one, two and four pegs ahead, each beats the one below it in
@@ -98,9 +120,11 @@ search at its full depth.
 | src/grid.stet | The squares, and the edges between them |
 | src/film.stet | The pegs and the shortest film, whose lemmas are in src/proofs/film.stet |
 | src/game.stet | Turns and the result |
+| src/contest.stet | A single game or a match: the players' colors, their totals and the match's result |
 | src/computer.stet | The computer's search, whose lemmas are in src/proofs/computer.stet |
 | src/app.stet | The state of the interface |
 | src/view.stet, src/menu.stet | The screens and their keys |
 | src/picture.stet | Painting the board |
 | src/model.tests | The plain model of the interface that src/view.tests compares it with |
+| src/samples.tests | Whole games that the tests of matches play |
 | test/run.stet | Types into the built program on a terminal |
