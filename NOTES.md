@@ -1,7 +1,10 @@
 # Notes
 
 ## Open questions about the spec
-There are none.
+- Should `c` do anything as game 2 of a match begins? You have no peg on that board, so the ticket's
+  words would swap there. But you'd then play one color twice, against rule 9, and beginning the
+  whole match again would take away your pegs of game 1, against rule 11. So in game 2 `c` does
+  nothing, and isn't offered.
 
 ## Rules that must always hold
 1. No film that separates the two colors is shorter than the one on the board. Walls cost nothing.
@@ -19,6 +22,8 @@ There are none.
 9. In a match I play each color once, and my total is exactly my own squares from the two games,
    never my rival's.
 10. A match has a result after game 2's last peg and no sooner, and the greater total wins.
+11. `c` never takes away a peg of mine.
+12. After a swap I face the same computer, at the same level.
 
 ## Other rules that a player would notice
 - The frame is 9 squares by 7. Small frames hardly ever swing, and on large ones a single last peg
@@ -33,14 +38,25 @@ There are none.
 - Undo takes back a person's last peg and the computer's reply to it, even after the result.
 - A preview changes only the picture of the board, and ends when a person's peg is accepted or game
   2 starts. The computer's peg doesn't end it.
-- The reason for a refused peg is shown until a key for the cursor, a peg or undo is pressed, or
-  game 2 starts.
+- The reason for a refused peg is shown until a key for the cursor, a peg or undo is pressed, `c`
+  swaps the colors or game 2 starts.
 - A key that arrives along with an Esc is dropped, and the menu opens or closes. A terminal sends
   the same for Alt and that key, and a stray Alt-f mustn't throw a game away.
 
+Swapping colors:
+- Against the computer, `c` on the board swaps the colors while you have no peg in the game or
+  match, as often as you like and also after undoing your pegs. At any other time, and between
+  friends, it does nothing. The board's screen offers `c` exactly when it would swap.
+- The game begins again on an empty frame, without the computer's opening peg. If the computer is
+  now Red, it opens after a whole pause. Otherwise it waits for your peg.
+- A swap keeps the type of play, the cursor, the preview and the menu's choices. Undo doesn't take
+  it back.
+
 In a match:
-- The program opens with a single game chosen. Neither `t` nor `c` affects what's already started.
-- Against the computer you have your chosen color in game 1, and it keeps its level throughout.
+- The program opens with a single game chosen. In the menu, neither `t` nor `c` affects what's
+  already started.
+- Against the computer you have your chosen color in game 1, unless you swap, and the other color in
+  game 2. It keeps its level throughout.
 - When game 1 ends, its board and tally stay until `n` starts game 2. At any other time, and in the
   menu, `n` does nothing.
 - Game 2 begins on an empty frame, with the cursor in the center and the preview off.
