@@ -24,10 +24,11 @@ pub type Sitting {
   // The contest as it was before each peg that a person pressed.
   earlier: List<Contest> = [],
 }
-  // The computer keeps its seat and its level. Only a peg, an undo or the start of game 2 changes
-  // the contest or what undo gives back.
-  claim every method { @computer == old @computer }
-  claim every method except [press_peg, play, undo, start_second_game] {
+  // The computer keeps its level, and only a swap changes its seat. Only a peg, an undo, a swap or
+  // the start of game 2 changes the contest or what undo gives back.
+  claim every method { @computer?.level == (old @computer)?.level }
+  claim every method except [swap_colors] { @computer == old @computer }
+  claim every method except [press_peg, play, undo, swap_colors, start_second_game] {
     @contest == old @contest and @earlier == old @earlier
   }
   // Undo can reach each peg that a person has on the board, and never hands the computer the turn.
@@ -198,6 +199,19 @@ pub fn Sitting.start_second_game(edit self) {
   @cursor = grid.center
   @refusal = none
   @is_previewing = false
+  @swung.clear()
+}
+
+// The person's pegs from game 1 count too. A swap in game 2 would give them the same color twice.
+pub fn Sitting.can_swap_colors(self) -> Bool { @computer is not none and @earlier.is_empty() }
+
+// Begins again with the computer in the person's seat. Does nothing between friends, or once the
+// person has a peg.
+pub fn Sitting.swap_colors(edit self) {
+  if not @can_swap_colors() { return }
+  @computer = @computer.map(seat => Seat { ..seat, player: seat.player.rival() })
+  @contest = Contest.new(@contest.is_match)
+  @refusal = none
   @swung.clear()
 }
 

@@ -74,6 +74,12 @@ fn Model.can_press(self) -> Bool {
   @squares.size < 20 and not @is_computers(@squares.size) and not @squares.has(@cursor())
 }
 
+// In game 2, a swap would give the person the color that they had in game 1.
+pub fn Model.can_swap(self) -> Bool {
+  has_own_peg = List.filled_by(@squares.size, peg => @is_computers(peg)).has(false)
+  @computer is not none and not has_own_peg and @first_squares is none
+}
+
 pub fn Model.press(edit self, key: Key) {
   if @is_menu_open { @press_in_menu(key) } else { @press_on_board(key) }
 }
@@ -122,6 +128,10 @@ fn Model.press_on_board(edit self, key: Key) {
       @refusal = if @squares.size == 20 { :game_over } else { :occupied }
     }
     :u | :backspace => @undo()
+    :c => if @can_swap() {
+      (@squares, @is_flashing, @refusal) = ([], false, none)
+      @swap_colors()
+    }
     :n => if @is_match and @first_squares is none and @squares.size == 20 {
       (@first_squares, @squares) = (@squares, [])
       (@column, @row) = (4, 3)

@@ -33,13 +33,15 @@ spec fn is_next_game_key(key: tui.Key, mods: tui.Mods) -> Bool {
   (key, mods) is (:char('n'), :plain)
 }
 
+spec fn is_swap_key(key: tui.Key, mods: tui.Mods) -> Bool { (key, mods) is (:char('c'), :plain) }
+
 // This runs again after every key or timer, so change the state only inside a handler, such as
 // `if ui.is_pressed(…)` or `if ui.every(…)`.
 pub fn show(edit app: App) {
   // Behind the menu nothing happens to a game, not even a reply, until another is started.
   claim if old app.is_menu_open and App.start never called { app.sitting == old app.sitting }
 
-  // Only these four keys throw a game away, and only in the menu.
+  // Only these four keys start a new sitting, and only in the menu.
   claim before App.start(_, _) {
     old app.is_menu_open
       and last ui.is_pressed(key, mods, _) returned true
@@ -47,15 +49,18 @@ pub fn show(edit app: App) {
       and mods is :plain
   }
 
-  // On the board, only the keys for a peg, an undo or game 2 change the contest, or else the
-  // computer's reply.
+  // On the board, only the keys for a peg, an undo, a swap or game 2 change the contest, or else
+  // the computer's reply.
   claim if not old app.is_menu_open and not is_same_contest(app.sitting, old app.sitting) {
     ui.after("reply", _) returned true or any ui.is_pressed(key, mods, _) returned true {
-      is_peg_key(key, mods) or is_undo_key(key, mods) or is_next_game_key(key, mods)
+      is_peg_key(key, mods)
+        or is_undo_key(key, mods)
+        or is_swap_key(key, mods)
+        or is_next_game_key(key, mods)
     }
   }
 
-  // None of those four stands in for another, and no key counts twice.
+  // None of those five stands in for another, and no key counts twice.
   claim before Sitting.press_peg(_) {
     last ui.is_pressed(key, mods, _) returned true and is_peg_key(key, mods)
   }
@@ -64,17 +69,23 @@ pub fn show(edit app: App) {
     last ui.is_pressed(key, mods, _) returned true and is_undo_key(key, mods)
   }
 
+  claim before Sitting.swap_colors(_) {
+    last ui.is_pressed(key, mods, _) returned true and is_swap_key(key, mods)
+  }
+
   claim before Sitting.start_second_game(_) {
     last ui.is_pressed(key, mods, _) returned true and is_next_game_key(key, mods)
   }
 
   claim before App.play_for_computer(_) { ui.after("reply", _) returned true }
   claim Sitting.press_peg.calls.size <= 1, Sitting.undo.calls.size <= 1
+  claim Sitting.swap_colors.calls.size <= 1
 
-  // Without a peg, an undo, a reply or a new start, the contest stays as it is.
+  // Without a peg, an undo, a swap, a reply or a new start, the contest stays as it is.
   claim is_same_contest(app.sitting, old app.sitting)
     or Sitting.press_peg called
     or Sitting.undo called
+    or Sitting.swap_colors called
     or Sitting.start_second_game called
     or App.play_for_computer called
     or App.start called
@@ -93,7 +104,9 @@ pub fn show(edit app: App) {
 fn game_screen(edit app: App) {
   // The player is never left waiting for a reply that wasn't asked for.
   claim if old app.sitting is some(before) and before.computer_to_play() is not none {
-    Sitting.undo called or ui.after("reply", reply_delay) called
+    Sitting.undo called
+      or (before.can_swap_colors() and Sitting.swap_colors called)
+      or ui.after("reply", reply_delay) called
   }
 
   claim after ui.after(name, _) returned true { name != "reply" or App.play_for_computer called }
@@ -112,6 +125,7 @@ fn game_screen(edit app: App) {
   if is_pressed_either(:right, 'l') { sitting.move_cursor(1, 0) }
   if is_pressed_either(:enter, ' ') { sitting.press_peg() }
   if is_backspace_pressed() or ui.is_pressed(:char('u')) { sitting.undo() }
+  if ui.is_pressed(:char('c')) { sitting.swap_colors() }
   if ui.is_pressed(:char('n')) { sitting.start_second_game() }
   if ui.is_pressed(:char('p')) { sitting.is_previewing = not sitting.is_previewing }
   if ui.after("flash {sitting.contest.game.pegs_played}", flash_time) { sitting.swung.clear() }

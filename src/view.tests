@@ -354,8 +354,9 @@ fn Pair.play_until(edit self, pegs: Int, edit rng: random.Rng) {
   }
 }
 
-// Pegs, undos and n have steps of their own, since single keys would seldom get far into a game.
-type Step = key(Key) | right_after_escape(Key) | peg_at(Square) | undo | next_game | wait
+// Pegs, undos, swaps and n have steps of their own, since single keys would seldom get far into a
+// game.
+type Step = key(Key) | right_after_escape(Key) | peg_at(Square) | undo | swap | next_game | wait
 type Steps = List<Step> where it.size <= 40
 type PegCount = Int where 0 <= it <= 20
 
@@ -377,6 +378,7 @@ test "any keys and pauses, from any stage of a game or match, do what the model 
         pair.press([:space])
       }
       :undo => pair.press([:u])
+      :swap => pair.press([:c])
       :next_game => pair.press([:n])
       :wait => pair.wait()
     }
@@ -678,4 +680,64 @@ test "a player who looks further ahead than the computer is told that they won t
   }
 
   pair.expect_shown(["You win the match"])
+}
+
+test "each key does what the model says as a game or match opens, before and after a swap" {
+  set_time_limit(120s)
+  var start =
+    under_way(each(Opponent.all), each(0, 1), 1, each(Stage.single_game, Stage.first_game))
+  start.press(each<List<Key>>([:l, :p], [:l, :p, :c]))
+  for key in Key.all {
+    terminal = Terminal { app: start.terminal.app, session: ui.Session.new((80, 22)) }
+    var pair = Pair { terminal, model: start.model }
+    pair.press([key])
+    pair.wait()
+  }
+}
+
+test "a swap that makes the computer Red starts a whole pause, though an earlier one was running" {
+  (opening, keys) = each(("1", "c"), ("c1", "cc"), ("1 ", "uc"))
+  var terminal = started(opening)
+  _ = terminal.wait(reply_delay - 1ms)
+  _ = terminal.send(keys)
+  expect shows(terminal.wait(reply_delay - 1ms), ["Neutral 63", "Red (easy computer) to play."])
+  expect shows(terminal.wait(1ms), ["+ Red 63", "Blue (you) to play."])
+}
+
+test "a swap that comes at the moment of the computer's opening peg leaves the frame empty" {
+  var terminal = started("c1")
+  terminal.session.advance(reply_delay)
+  _ = terminal.send("c")
+  expect shows(terminal.wait(1h), ["Neutral 63", "Red (you) to play."])
+}
+
+test "a peg that arrives along with a swap flashes for the usual time" {
+  var terminal = started("c1")
+  _ = terminal.wait(reply_delay)
+  _ = terminal.wait(each(flash_time - 1ms, flash_time))
+  _ = terminal.send("c ")
+  _ = terminal.wait(flash_time - 1ms)
+  expect terminal.sitting().swung.size == 63
+  _ = terminal.wait(1ms)
+  expect terminal.sitting().swung.is_empty()
+}
+
+test "c does nothing in game 2, even before the player has a peg there" {
+  opponent = each(Opponent.blue_computer, Opponent.red_computer)
+  var pair = under_way(opponent, each(0, 1), 1, :second_game)
+  before = pair.terminal.sitting()
+  pair.press([:c])
+  expect pair.terminal.sitting() == before
+}
+
+test "after a swap in game 1, the player has the other color in game 2" {
+  var pair = afresh([:t, :one, :c])
+  pair.finish_game()
+  pair.expect_shown(["game 1 of 2", "You Blue"])
+  pair.press([:n])
+  pair.expect_shown(["game 2 of 2", "Red (you) to play."])
+
+  // Ten undos take back all of the player's pegs from game 1, so they can swap again.
+  pair.press(List.filled(10, Key.u) + [:c])
+  pair.expect_shown(["game 1 of 2", "Neutral 63", "Red (you) to play."])
 }
