@@ -75,7 +75,7 @@ fn Model.can_press(self) -> Bool {
 }
 
 // In game 2, a swap would give the person the color that they had in game 1.
-pub fn Model.can_swap(self) -> Bool {
+fn Model.can_swap(self) -> Bool {
   has_own_peg = List.filled_by(@squares.size, peg => @is_computers(peg)).has(false)
   @computer is not none and not has_own_peg and @first_squares is none
 }
@@ -227,6 +227,12 @@ pub fn Model.menu_choices(self) -> Text {
   if @has_game { lines.push("b Back to the game") }
   lines.push("q Quit")
   lines.join(" ")
+}
+
+// Returns every word below the board, in order.
+pub fn Model.footer(self) -> Text {
+  keys = "arrows move space peg p preview u undo m menu and rules q quit"
+  if @can_swap() { "Press c to swap colors with the computer. {keys}" } else { keys }
 }
 
 // Returns every word beside the board, in order. How they're spaced and wrapped doesn't matter.

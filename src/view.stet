@@ -112,12 +112,18 @@ fn game_screen(edit app: App) {
   claim after ui.after(name, _) returned true { name != "reply" or App.play_for_computer called }
 
   edit sitting = app.sitting else panic("the menu stays open until there's a game")
-  ui.row(gap: 3, () => {
-    board(sitting)
-    if sitting.contest.is_match { match_panel(sitting) } else { single_game_panel(sitting) }
-  })
+  ui.column(() => {
+    ui.row(gap: 3, () => {
+      board(sitting)
+      if sitting.contest.is_match { match_panel(sitting) } else { single_game_panel(sitting) }
+    })
 
-  ui.label("arrows move  space peg  p preview  u undo  m menu and rules  q quit", style: muted)
+    // Neither the panel nor the line of keys has room for this, so it takes the row between them.
+    ui.label(
+      if sitting.can_swap_colors() { "Press c to swap colors with the computer." } else { "" }
+    )
+    ui.label("arrows move  space peg  p preview  u undo  m menu and rules  q quit", style: muted)
+  })
 
   if is_pressed_either(:left, 'h') { sitting.move_cursor(-1, 0) }
   if is_pressed_either(:down, 'j') { sitting.move_cursor(0, 1) }

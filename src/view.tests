@@ -209,7 +209,7 @@ test "a preview says that it's on, even over a square that's taken" {
 }
 
 test "nothing is cut off at the size that a smaller window asks for" {
-  var terminal = started(each("", "fp", "3 ", "fcm", "tfcm", "tfp", "t2 p"))
+  var terminal = started(each("", "fp", "3 ", "fcm", "tfcm", "tfp", "t2 p", "2p", "t2p", "t2pc"))
   terminal.session.resize((79, 22))
   expect shows(terminal.send(""), ["Enlarge the window to 80×22"])
   terminal.session.resize((80, 22))
@@ -301,7 +301,7 @@ fn bright_squares(frame: Frame) -> List<Square> {
   })
 }
 
-// Compares all that's between the title and the line of keys. The picture has tests of its own.
+// Compares all that's below the title. The picture has tests of its own.
 fn expect_board_and_panel(screen: Str, model: Model) {
   var board = Frame.new((picture.width, picture.height))
   accents = Accents { cursor: model.shown_cursor(), last_peg: model.squares.last() }
@@ -316,6 +316,7 @@ fn expect_board_and_panel(screen: Str, model: Model) {
   }
 
   expect single_spaced(panel) == single_spaced(model.panel())
+  expect single_spaced(lines[3 + picture.height..].join(" ")) == model.footer()
 }
 
 table Opponent  | keys: List<Key> {
