@@ -203,11 +203,37 @@ pub fn Sitting.start_second_game(edit self) {
 }
 
 // The person's pegs from game 1 count too. A swap in game 2 would give them the same color twice.
-pub fn Sitting.can_swap_colors(self) -> Bool { @computer is not none and @earlier.is_empty() }
+pub fn Sitting.can_swap_colors(self) -> Bool {
+  claim result
+    == (@computer is some(seat)
+      and @contest.game_number() == 1
+      and not @contest.game.film.pegs.any(peg => peg == @contest.color_of(seat.player.rival())))
+
+  @computer is not none and @earlier.is_empty()
+}
 
 // Begins again with the computer in the person's seat. Does nothing between friends, or once the
 // person has a peg.
 pub fn Sitting.swap_colors(edit self) {
+  claim if (old self).can_swap_colors() {
+    @computer?.player != (old @computer)?.player
+      and @contest.is_match == (old @contest).is_match
+      and @contest.game_number() == 1
+      and @contest.game.pegs_played == 0
+      and @earlier.is_empty()
+      and @refusal is none
+  } else {
+    self == old self
+  }
+
+  claim @cursor == old @cursor and @is_previewing == old @is_previewing
+
+  // It never takes away a person's peg, from either game of a match.
+  claim if pegs_by_people(old @contest, old @computer) > 0 { @contest == old @contest }
+
+  // Nobody gets the same color twice in a match, or their rival's squares from game 1.
+  claim if (old @contest).game_number() == 2 { @computer == old @computer }
+
   if not @can_swap_colors() { return }
   @computer = @computer.map(seat => Seat { ..seat, player: seat.player.rival() })
   @contest = Contest.new(@contest.is_match)

@@ -109,6 +109,11 @@ fn game_screen(edit app: App) {
       or ui.after("reply", reply_delay) called
   }
 
+  // That goes for an opening that a swap has just handed to the computer, too.
+  claim if app.sitting is some(now) and now.computer_to_play() is not none {
+    ui.after("reply", reply_delay) called
+  }
+
   claim after ui.after(name, _) returned true { name != "reply" or App.play_for_computer called }
 
   edit sitting = app.sitting else panic("the menu stays open until there's a game")
