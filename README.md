@@ -36,6 +36,7 @@ Before that, `t` switches between a single game and a match, and `c` changes you
 | Space or Enter | Press a peg |
 | `p` | Preview the film that a peg at the cursor would make |
 | `u` or Backspace | Take back a peg |
+| `c` | Swap colors with the computer and begin again, while you have no peg in the game or match |
 | `n` | Start game 2 of a match, once game 1 has ended |
 | `m` or Esc | Open the menu, for the rules or a new game |
 | `q` | Quit |
@@ -48,7 +49,8 @@ Between casual players, whoever has the last peg usually wins. So the fair way t
 two games with the colors swapped, which gives both players a last peg.
 
 - Red starts both games. Between friends, Player 1 is Red in game 1 and Player 2 in game 2. Against
-  the computer, you have your chosen color in game 1.
+  the computer, you have your chosen color in game 1, unless you swap with `c` before your first
+  peg. You can't swap in game 2.
 - When game 1 ends, its board stays until you press `n`.
 - Your total is the squares that you hold now, and in game 2 also those that you held when game 1
   ended. The panel shows both totals, and in game 2 so does the forecast.
@@ -82,11 +84,16 @@ At the keyboard:
   from. If there's none, it stays as it is.
 - Undo gives back exactly the game or match from before a person's last peg, with its colors and
   totals, even after the result or from game 2. With no such peg, it stays as it is.
-- Only Space, Enter, `u`, Backspace, `n` and the computer's reply change a game or match on the
+- A swap is accepted exactly when you're playing the computer, have no peg on the board and aren't
+  in game 2. It changes your color and empties the frame, and leaves nothing to undo. The computer's
+  level, the type of play, the cursor and the preview stay as they are.
+- A swap never takes away a peg of yours, and nothing else changes which player the computer is
+  during a game or match.
+- Only Space, Enter, `u`, Backspace, `c`, `n` and the computer's reply change a game or match on the
   board, so the cursor and the preview never do. In the menu it stays as it is, unless `1`, `2`, `3`
   or `f` starts another.
-- Only Space or Enter presses a person's peg, and only `u` or Backspace takes one back. Only `n`
-  starts game 2, and only between the games.
+- Only Space or Enter presses a person's peg, and only `u` or Backspace takes one back. Only `c`
+  swaps with the computer. Only `n` starts game 2, and only between the games.
 - While the board shows the computer's turn, the timer for its reply is set. When that runs out, the
   computer is asked for its move.
 
@@ -101,10 +108,11 @@ enough memory and stack. They don't say how long the computer thinks.
 
 ## What's only tested
 - **That each key does its job, and that the computer's pause ends.** Random keys and pauses, from
-  every stage of a game or match, are compared with a plain model after each step.
+  every stage of a game or match, are compared with a plain model after each step. Other tests
+  check that the computer takes a whole pause after a swap, and that a swap leaves the menu alone.
 - **What the screen says.** The same test compares the board and every word beside it, at 80 by 22:
   the scores, the totals and whose they are, the film's length, the result, the forecast and the
-  preview. It also compares the squares that flash, and the menu's choices.
+  preview. It also compares the squares that flash, the offer of `c` and the menu's choices.
 - **The picture.** Random boards check each peg, holder and color, solid and dashed film, the
   joints, the walls and the labels.
 - **The computer's levels.** They look one, two and four pegs ahead, each beats the one below it in
