@@ -29,7 +29,9 @@ fn main() {
   terminal = Exec.stream(child, :input) else panic("it has no terminal")
   var screen = tui.Pane.new(80, 24, 0)
   wait_for(terminal, edit screen, "Play the computer: hard")
-  terminal.add("3 ".bytes)
+  terminal.add("3".bytes)
+  wait_for(terminal, edit screen, "Press c to swap colors with the computer.")
+  terminal.add(" ".bytes)
   wait_for(terminal, edit screen, "Blue (hard computer) to play.")
   wait_for(terminal, edit screen, "Red (you) to play.")
   terminal.add("q".bytes)
