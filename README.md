@@ -80,18 +80,19 @@ For every match:
 
 At the keyboard:
 - A person never moves for the computer, nor the computer for a person.
-- Pressing a peg gives exactly the game or match that the forecast and the preview are worked out
-  from. If there's none, it stays as it is.
+- Pressing a peg adds just that peg, at the cursor, if it's a person's turn and the square is free.
+  Otherwise the game stays as it is. That the forecast and the preview show the same move is only
+  tested.
 - Undo gives back exactly the game or match from before a person's last peg, with its colors and
-  totals, even after the result or from game 2. With no such peg, it stays as it is.
+  totals, even after the result or from game 2. If no person has a peg, it takes nothing back.
 - A swap is accepted exactly when you're playing the computer, have no peg on the board and aren't
   in game 2. It changes your color and empties the frame, and leaves nothing to undo. The computer's
   level, the type of play, the cursor and the preview stay as they are.
 - A swap never takes away a peg of yours, and nothing else changes which player the computer is
   during a game or match.
-- Only Space, Enter, `u`, Backspace, `c`, `n` and the computer's reply change a game or match on the
-  board, so the cursor and the preview never do. In the menu it stays as it is, unless `1`, `2`, `3`
-  or `f` starts another.
+- On the board, only Space, Enter, `u`, Backspace, `c`, `n` and the computer's reply change a game
+  or match. Moving the cursor and previewing never do.
+- The menu leaves a game or match as it is, unless `1`, `2`, `3` or `f` starts another.
 - Only Space or Enter presses a person's peg, and only `u` or Backspace takes one back. Only `c`
   swaps with the computer. Only `n` starts game 2, and only between the games.
 - While the board shows the computer's turn, the timer for its reply is set. When that runs out, the
@@ -99,12 +100,14 @@ At the keyboard:
 
 For the computer, in every position:
 - Asked for its move, it always comes up with one, in a free square.
-- No other square would guarantee it a greater lead, as far ahead as its level looks.
+- No other square would guarantee it a greater lead in that game, as far ahead as its level looks.
 
 ## Where the proofs stop
-They end at the state of the game or match, and don't cover what's drawn from it. They take the
-terminal library's word for which key was pressed and which timer ran out, and assume that there's
-enough memory and stack. They don't say how long the computer thinks.
+They show what a peg, an undo and a swap do, and that a wrong key never causes one. They don't show
+that the right key always works, or that it does nothing extra to the cursor, the preview or the
+menu. Nor do they cover what's on the screen, or how long the computer thinks. They trust the
+terminal library to say which key was pressed and which timer ran out, and assume that there's
+enough memory and stack.
 
 ## What's only tested
 - **That each key does its job, and that the computer's pause ends.** Random keys and pauses, from
