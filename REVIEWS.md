@@ -31,3 +31,35 @@ All of it was typed into the built program, on a terminal of 80 by 22.
 
 The open question in NOTES.md, `c` in game 2, costs a player nothing: `c` isn't offered there and
 changes nothing.
+
+## 2027-01-08, a second look at the same code (827cd1c)
+No bug found.
+
+### What was tried
+This looked where the review above didn't, again in the built program at 80 by 22.
+- The computer's choices, in 60 whole matches at each level and color, against a player who filled
+  rows, mirrored, looked one or two pegs ahead, or tried to lose. All 1,200 replies were best moves
+  by a search written apart from the program, and each board and match result agreed with it. Hard
+  thought for about 0.1 s at most.
+- Games built for extremes, with each peg previewed first: a film of 40 edges, a draw at 10 squares
+  each, and 53 to 10 for either color.
+- Other forms of keys: application-mode arrows, the keypad's Enter, CR LF, modified arrows, function
+  keys, old-style mouse reports and other alphabets. Floods of arrows and wheel reports while hard
+  thought, and keys cut in two.
+- An undo and a peg, or a new game and a peg, sent at once during the pause. The first pair also at
+  30 moments around hard's reply. 30,000 pegs and undos, which left it at about 3 MB.
+- A few moves in tmux, other values of TERM, arguments, redirected input and output, and closing the
+  terminal in mid-game.
+
+### For the owner to decide
+- **A connection that stalls in the middle of a key can throw a match away.** Press `t`, `f` and
+  Space. Send Delete, `ESC [3~`, with a gap of 60 ms or more after its first or second byte. The
+  first part opens the menu, the `3` starts afresh against hard, and `u` brings nothing back.
+  Ctrl-Right (`ESC [1;5C`) and the wheel (`ESC [<64;12;3M`) do the same with their `1`. A plain arrow
+  only opens the menu. It isn't counted as a bug, since the same bytes could be typed, and it
+  happened only with a gap put there on purpose: never at 40 ms, or in the floods above. It adds to
+  the question above, of ending a match without asking.
+- **With 16 colors, squares that Red wins don't flash.** With TERM=xterm, press `f` and Space. They
+  have the same background during the flash as after it, and their marks are dim red on red. The
+  film and the scores still show who holds what.
+- **Caps Lock turns the letter keys off,** with no hint: `U`, `P`, `M` and `Q` do nothing.
