@@ -839,3 +839,16 @@ test "a swap leaves the menu's color as it is, and c in the menu doesn't swap" {
   pair.press([:m, :one])
   pair.expect_shown(["Neutral 63", "Red (you) to play."])
 }
+
+test "a Delete that arrives in two pieces doesn't throw a match away" {
+  var terminal = started("tf ")
+  before = terminal.sitting()
+  _ = terminal.send("\x1b")
+  _ = terminal.wait(100ms)
+  _ = terminal.send("[3~")
+  expect terminal.sitting() == before
+}
+
+test "a slip onto q doesn't end a match, on either screen" {
+  expect not started(each("tf q", "tf mq")).session.has_quit()
+}
