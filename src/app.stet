@@ -68,6 +68,15 @@ pub spec fn is_same_contest(one: Sitting?, other: Sitting?) -> Bool {
   }
 }
 
+// A person has a peg in the game or match, and its last game isn't over.
+pub spec fn is_under_way(sitting: Sitting?) -> Bool {
+  current = sitting else return false
+  contest = current.contest
+  last_game = if contest.is_match { 2 } else { 1 }
+  pegs_by_people(contest, current.computer) > 0
+    and not (contest.game_number() == last_game and contest.game.pegs_played == 20)
+}
+
 pub type App {
   // The menu leaves a game or a match as it is until another is started.
   pub sitting: Sitting? = none,

@@ -1,7 +1,7 @@
 // What the screen shows, and what each key does.
 import extra/term_ui as ui
 import extra/tui { Style }
-import ./app { App, Sitting, is_same_contest }
+import ./app { App, Sitting, is_same_contest, is_under_way }
 import ./contest { MatchResult, Player }
 import ./film { Color }
 import ./game { Game }
@@ -35,11 +35,19 @@ spec fn is_next_game_key(key: tui.Key, mods: tui.Mods) -> Bool {
 
 spec fn is_swap_key(key: tui.Key, mods: tui.Mods) -> Bool { (key, mods) is (:char('c'), :plain) }
 
+spec fn was_answered_yes() -> Bool {
+  last ui.is_pressed(key, mods, _) returned true and (key, mods) is (:char('y'), :plain)
+}
+
 // This runs again after every key or timer, so change the state only inside a handler, such as
 // `if ui.is_pressed(…)` or `if ui.every(…)`.
 pub fn show(edit app: App) {
   // Behind the menu nothing happens to a game, not even a reply, until another is started.
   claim if old app.is_menu_open and App.start never called { app.sitting == old app.sitting }
+
+  // What's under way is never replaced or quit, unless the player answers y.
+  claim before App.start(current, _) { not is_under_way(current.sitting) or was_answered_yes() }
+  claim not is_under_way(app.sitting) or ui.quit never called or was_answered_yes()
 
   // Only these four keys start a new sitting, and only in the menu.
   claim before App.start(_, _) {
