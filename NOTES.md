@@ -24,6 +24,10 @@
 10. A match has a result after game 2's last peg and no sooner, and the greater total wins.
 11. `c` never takes away a peg of mine.
 12. After a swap I face the same computer, at the same level.
+13. A game or match that's under way is never quit or replaced by a key, other than Ctrl-C, unless I
+    answer `y` to the question.
+14. Being asked, and declining, leave the game or match and what undo gives back exactly as they
+    were.
 
 ## Other rules that a player would notice
 - The frame is 9 squares by 7. Small frames hardly ever swing, and on large ones a single last peg
@@ -33,15 +37,16 @@
 - A peg may go in any square without one, even in the rival's territory. That's how bubbles form.
 - An empty frame is all neutral, and the first peg holds every square until the reply.
 - Equally many squares are a draw, and so are equal totals. A peg's own square counts.
-- While it's the computer's turn, pressing a peg does nothing. The menu pauses the computer, and
-  keeps the game or match until another is started.
+- While it's the computer's turn, pressing a peg does nothing. The menu keeps the game or match until
+  another is started.
+- The computer waits behind the menu or the question, and then takes a whole pause again.
 - Undo takes back a person's last peg and the computer's reply to it, even after the result.
 - A preview changes only the picture of the board, and ends when a person's peg is accepted or game
   2 starts. The computer's peg doesn't end it.
 - The reason for a refused peg is shown until a key for the cursor, a peg or undo is pressed, `c`
   swaps the colors or game 2 starts.
-- A key that arrives along with an Esc is dropped, and the menu opens or closes. A terminal sends
-  the same for Alt and that key, and a stray Alt-f mustn't throw a game away.
+- A key that arrives along with an Esc is dropped, and only the Esc counts. A terminal sends the
+  same for Alt and that key, and a stray Alt-y mustn't throw a game away.
 
 Swapping colors:
 - Against the computer, `c` on the board swaps the colors while you have no peg in the game or

@@ -41,6 +41,11 @@ Before that, `t` switches between a single game and a match, and `c` changes you
 | `m` or Esc | Open the menu, for the rules or a new game |
 | `q` | Quit |
 
+A game or match is under way while a person has a peg in it and it has no final result, which
+includes the time between a match's games. Quitting or starting another then asks first. `y` goes
+ahead, and `n` or Esc takes you back to where you were. Other keys do nothing there, but Ctrl-C
+still ends the program at once, and Ctrl-Z suspends it.
+
 A bubble costs the film four edges in the open, three by a wall and two in a corner. So spread your
 pegs until going around them all is shorter than bubbling each one.
 

@@ -77,10 +77,15 @@ pub spec fn is_under_way(sitting: Sitting?) -> Bool {
     and not (contest.game_number() == last_game and contest.game.pegs_played == 20)
 }
 
+// The two ways to leave a sitting for good. A start has no level if it's between friends.
+pub type Request = quit | start(Level?)
+
 pub type App {
   // The menu leaves a game or a match as it is until another is started.
   pub sitting: Sitting? = none,
   pub is_menu_open: Bool = true,
+  // What the player is being asked to confirm, in front of the menu or the board.
+  pub question: Request? = none,
   // The color that the player will start with against the computer.
   pub chosen_color: Color = :red,
   pub is_match_chosen: Bool = false,
@@ -88,6 +93,14 @@ pub type App {
 }
 
 pub fn App.new(seed: u64) -> App { App { rng: random.new(seed) } }
+
+pub fn App.has_something_to_lose(self) -> Bool {
+  claim result == is_under_way(@sitting)
+
+  sitting = @sitting else return false
+  has_result = sitting.contest.game.is_over() and not sitting.contest.is_between_games()
+  not sitting.earlier.is_empty() and not has_result
+}
 
 // Starts a game or a match against the computer, or between two people if there's no level.
 pub fn App.start(edit self, level: Level?) {

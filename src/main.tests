@@ -43,8 +43,8 @@ test "the computer's games differ from one run of the program to the next" {
 fn screen_after(bursts: [Str]) -> Text {
   with Stdin = FakeStdin { input: [], stays_open: true }, Stdout, Console = FakeStdout.new() {
     for at, keys in bursts { Stdin.after(1s * (at + 1), keys) }
-    Stdin.after(1s * (bursts.size + 1), "q")
-    expect main() == 0
+    Stdin.after(1s * (bursts.size + 1), "\x03")
+    expect main() == 130
 
     leave_full_screen = "\x1b[?1049l"
     var screen = tui.Pane.new(80, 24, 0)

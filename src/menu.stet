@@ -1,8 +1,9 @@
 // The first screen, which explains the game and starts one.
 import extra/term_ui as ui
-import extra/tui { Run, Style }
 import ./app { App }
+import ./keys { choice, is_escape_pressed }
 import ./picture { look_of }
+import ./question { ask_or_do }
 
 const rules = [
   "Take turns pressing pegs into any free squares. After each one, a soap film settles along the "
@@ -17,10 +18,10 @@ pub fn show(edit app: App) {
   ui.column(height: :fill, gap: 1, () => {
     for paragraph in rules { ui.text(paragraph) }
     ui.column(() => {
-      if choice('1', "Play the computer: easy") { app.start(:easy) }
-      if choice('2', "Play the computer: medium") { app.start(:medium) }
-      if choice('3', "Play the computer: hard") { app.start(:hard) }
-      if choice('f', "Play a friend at this keyboard") { app.start(none) }
+      if choice('1', "Play the computer: easy") { ask_or_do(edit app, :start(:easy)) }
+      if choice('2', "Play the computer: medium") { ask_or_do(edit app, :start(:medium)) }
+      if choice('3', "Play the computer: hard") { ask_or_do(edit app, :start(:hard)) }
+      if choice('f', "Play a friend at this keyboard") { ask_or_do(edit app, :start(none)) }
     })
 
     ui.column(() => {
@@ -37,26 +38,7 @@ pub fn show(edit app: App) {
         app.is_menu_open = false
       }
 
-      if choice('q', "Quit") { ui.quit() }
+      if choice('q', "Quit") { ask_or_do(edit app, :quit) }
     })
   })
-}
-
-// An Esc that arrives along with the next key, as it often does through tmux, is read as Alt and
-// that key. Just the Esc counts then. If both did, a stray Alt-f would throw the game away.
-pub fn is_escape_pressed() -> Bool {
-  var has_alt = false
-  ui.on_event(event => {
-    has_alt = event is :key(_, mods) and mods.has_alt
-    has_alt
-  })
-
-  has_alt or ui.is_pressed(:escape)
-}
-
-// Shows a line of the menu, and returns true when its key is pressed.
-fn choice(key: Char, title: Str) -> Bool {
-  key_style = Style { color: :numbered(123), bold: true }
-  ui.styled_text([Run { text: "  {key}  ", style: key_style }, Run { text: title }])
-  ui.is_pressed(:char(key))
 }

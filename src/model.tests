@@ -5,7 +5,7 @@ import ./film { Color, Film }
 import ./game { Game, Refusal }
 import ./grid { Square }
 
-// Every key that means something on either screen, apart from q, and one that means nothing.
+// Every key that means something on some screen, and one that means nothing.
 pub table Key | typed: Str {
   left        | "\x1b[D"
   down        | "\x1b[B"
@@ -30,11 +30,16 @@ pub table Key | typed: Str {
   two         | "2"
   three       | "3"
   f           | "f"
+  q           | "q"
+  y           | "y"
   x           | "x"
 }
 
 pub data Model {
   is_menu_open: Bool = true,
+  // The key that's waiting for the question's answer.
+  asked_about: Key? = none,
+  has_quit: Bool = false,
   chosen_color: Color = :red,
   is_match_chosen: Bool = false,
   has_game: Bool = false,
@@ -66,22 +71,50 @@ fn Model.is_computers(self, peg: Int) -> Bool {
   @computer is some((color, _)) and (color is :red) == (peg % 2 == 0)
 }
 
+pub fn Model.is_on_board(self) -> Bool { not @is_menu_open and @asked_about is none }
+
 pub fn Model.is_reply_due(self) -> Bool {
-  not @is_menu_open and @squares.size < 20 and @is_computers(@squares.size)
+  @is_on_board() and @squares.size < 20 and @is_computers(@squares.size)
 }
 
 fn Model.can_press(self) -> Bool {
   @squares.size < 20 and not @is_computers(@squares.size) and not @squares.has(@cursor())
 }
 
+fn Model.has_own_peg(self) -> Bool {
+  List.filled_by(@squares.size, peg => @is_computers(peg)).has(false)
+}
+
 // In game 2, a swap would give the person the color that they had in game 1.
 fn Model.can_swap(self) -> Bool {
-  has_own_peg = List.filled_by(@squares.size, peg => @is_computers(peg)).has(false)
-  @computer is not none and not has_own_peg and @first_squares is none
+  @computer is not none and not @has_own_peg() and @first_squares is none
+}
+
+fn Model.is_under_way(self) -> Bool {
+  if @first_squares is not none { return @squares.size < 20 }
+  @has_own_peg() and (@is_match or @squares.size < 20)
 }
 
 pub fn Model.press(edit self, key: Key) {
-  if @is_menu_open { @press_in_menu(key) } else { @press_on_board(key) }
+  is_leaving = key is :q or (@is_menu_open and key is :one | :two | :three | :f)
+  if @asked_about is some(asked) {
+    if key is :y | :n | :escape { @asked_about = none }
+    if key is :y { @obey(asked) }
+  } else if is_leaving and @is_under_way() {
+    @asked_about = key
+  } else {
+    @obey(key)
+  }
+}
+
+fn Model.obey(edit self, key: Key) {
+  if key is :q {
+    @has_quit = true
+  } else if @is_menu_open {
+    @press_in_menu(key)
+  } else {
+    @press_on_board(key)
+  }
 }
 
 fn Model.press_in_menu(edit self, key: Key) {
@@ -112,7 +145,7 @@ fn Model.start(edit self, level: Level?) {
 
 fn Model.press_on_board(edit self, key: Key) {
   // A refusal is shown until the cursor or a peg is next touched.
-  if key is not :p | :m | :escape | :b | :c | :t | :n | :one | :two | :three | :f | :x {
+  if key is not :p | :m | :escape | :b | :c | :t | :n | :one | :two | :three | :f | :y | :x {
     @refusal = none
   }
 
@@ -227,6 +260,13 @@ pub fn Model.menu_choices(self) -> Text {
   if @has_game { lines.push("b Back to the game") }
   lines.push("q Quit")
   lines.join(" ")
+}
+
+// Returns every word of the question, in order.
+pub fn Model.question(self) -> Text {
+  lost = if @is_match { "This match will be lost." } else { "This game will be lost." }
+  action = if @asked_about == :q { "quit" } else { "start another" }
+  "{lost} Do you want to {action}? y Yes, {action} n No, keep it (or Esc)"
 }
 
 // Returns every word below the board, in order.

@@ -1,13 +1,15 @@
 // What the screen shows, and what each key does.
 import extra/term_ui as ui
 import extra/tui { Style }
-import ./app { App, Sitting, is_same_contest, is_under_way }
+import ./app { App, Request, Sitting, is_same_contest, is_under_way }
 import ./contest { MatchResult, Player }
 import ./film { Color }
 import ./game { Game }
 import ./grid
+import ./keys { is_escape_pressed }
 import ./menu
 import ./picture { Accents, look_of }
+import ./question
 
 const bold = Style { bold: true }
 const reverse_video = Style { reverse: true }
@@ -35,8 +37,18 @@ spec fn is_next_game_key(key: tui.Key, mods: tui.Mods) -> Bool {
 
 spec fn is_swap_key(key: tui.Key, mods: tui.Mods) -> Bool { (key, mods) is (:char('c'), :plain) }
 
-spec fn was_answered_yes() -> Bool {
-  last ui.is_pressed(key, mods, _) returned true and (key, mods) is (:char('y'), :plain)
+spec fn is_start_key(key: tui.Key, mods: tui.Mods) -> Bool {
+  (key, mods) is (:char('1' | '2' | '3' | 'f'), :plain)
+}
+
+spec fn is_yes_key(key: tui.Key, mods: tui.Mods) -> Bool { (key, mods) is (:char('y'), :plain) }
+
+spec fn is_board_shown(app: App) -> Bool { not app.is_menu_open and app.question is none }
+
+// The player was being asked about just this request, and has pressed y.
+spec fn is_confirmed(app: App, request: Request) -> Bool {
+  app.question == request
+    and any ui.is_pressed(key, mods, _) returned true { is_yes_key(key, mods) }
 }
 
 // This runs again after every key or timer, so change the state only inside a handler, such as
@@ -46,20 +58,36 @@ pub fn show(edit app: App) {
   claim if old app.is_menu_open and App.start never called { app.sitting == old app.sitting }
 
   // What's under way is never replaced or quit, unless the player answers y.
-  claim before App.start(current, _) { not is_under_way(current.sitting) or was_answered_yes() }
-  claim not is_under_way(app.sitting) or ui.quit never called or was_answered_yes()
+  claim before App.start(current, level) {
+    not is_under_way(current.sitting) or is_confirmed(old app, :start(level))
+  }
 
-  // Only these four keys start a new sitting, and only in the menu.
-  claim before App.start(_, _) {
+  claim not is_under_way(app.sitting) or ui.quit never called or is_confirmed(old app, :quit)
+
+  // Nothing happens behind the question either, and declining returns to the same screen.
+  claim if old app.question is not none and App.start never called {
+    app.sitting == old app.sitting and app.is_menu_open == old app.is_menu_open
+  }
+
+  // Only four keys start a new sitting or ask to, and only in the menu.
+  claim before App.start(_, level) {
+    if old app.question is not none {
+      is_confirmed(old app, :start(level))
+    } else {
+      old app.is_menu_open
+        and last ui.is_pressed(key, mods, _) returned true
+        and is_start_key(key, mods)
+    }
+  }
+
+  claim if app.question is some(:start(_)) and app.question != old app.question {
     old app.is_menu_open
-      and last ui.is_pressed(key, mods, _) returned true
-      and key is :char('1' | '2' | '3' | 'f')
-      and mods is :plain
+      and any ui.is_pressed(key, mods, _) returned true { is_start_key(key, mods) }
   }
 
   // On the board, only the keys for a peg, an undo, a swap or game 2 change the contest, or else
   // the computer's reply.
-  claim if not old app.is_menu_open and not is_same_contest(app.sitting, old app.sitting) {
+  claim if is_board_shown(old app) and not is_same_contest(app.sitting, old app.sitting) {
     ui.after("reply", _) returned true or any ui.is_pressed(key, mods, _) returned true {
       is_peg_key(key, mods)
         or is_undo_key(key, mods)
@@ -105,7 +133,13 @@ pub fn show(edit app: App) {
       ui.label("Enlarge the window to {needed_columns}×{needed_rows}", style: reverse_video)
     }
 
-    if app.is_menu_open { menu.show(edit app) } else { game_screen(edit app) }
+    if app.question is some(request) {
+      question.show(edit app, request)
+    } else if app.is_menu_open {
+      menu.show(edit app)
+    } else {
+      game_screen(edit app)
+    }
   }))
 }
 
@@ -152,8 +186,8 @@ fn game_screen(edit app: App) {
     app.play_for_computer()
   }
 
-  if menu.is_escape_pressed() or ui.is_pressed(:char('m')) { app.is_menu_open = true }
-  if ui.is_pressed(:char('q')) { ui.quit() }
+  if is_escape_pressed() or ui.is_pressed(:char('m')) { app.is_menu_open = true }
+  if ui.is_pressed(:char('q')) { question.ask_or_do(edit app, :quit) }
 }
 
 fn is_pressed_either(key: tui.Key, letter: Char) -> Bool {

@@ -149,7 +149,7 @@ test "the menu pauses a game, which lasts until another is started" {
   expect shows(terminal.wait(1m), ["Back to the game"])
   expect shows(terminal.send("b"), ["+ Red 63", "computer) to play."])
   expect shows(terminal.wait(reply_delay), ["Red (you) to play."])
-  expect shows(terminal.send("mf"), ["Neutral 63", "Red to play."])
+  expect shows(terminal.send("mfy"), ["Neutral 63", "Red to play."])
 }
 
 test "a game against the computer runs to its end" {
@@ -258,8 +258,9 @@ fn Pair.move_to(edit self, square: Square) {
 
 // The model says whether the computer has to reply, and leaves the square to it.
 fn Pair.wait(edit self) {
+  if @model.has_quit { return }
   _ = @terminal.wait(reply_delay)
-  if not @model.is_menu_open { @model.is_flashing = false }
+  if @model.is_on_board() { @model.is_flashing = false }
   if @model.is_reply_due() {
     @model.add_peg(@terminal.game().last_peg else panic("there was no reply"))
   }
@@ -270,11 +271,15 @@ fn Pair.wait(edit self) {
 fn Pair.expect_alike(edit self) {
   frame = @terminal.frame()
   screen = frame.text()
+  expect @terminal.session.has_quit() == @model.has_quit
+  if @model.has_quit { return }
   expect @terminal.app.is_menu_open == @model.is_menu_open
   expect @terminal.app.chosen_color == @model.chosen_color
   expect @terminal.app.is_match_chosen == @model.is_match_chosen
   expect (@terminal.app.sitting is not none) == @model.has_game
-  if @model.is_menu_open {
+  if @model.asked_about is not none {
+    expect single_spaced(screen) == "The Soap Film Border {@model.question()}"
+  } else if @model.is_menu_open {
     expect single_spaced(screen).ends_with(@model.menu_choices())
   }
 
@@ -283,7 +288,7 @@ fn Pair.expect_alike(edit self) {
   computer = sitting.computer.map(seat => (sitting.contest.color_of(seat.player), seat.level))
   expect computer == @model.computer
   expect sitting.cursor == @model.cursor() and sitting.is_previewing == @model.is_previewing
-  if @model.is_menu_open { return }
+  if not @model.is_on_board() { return }
   expect_board_and_panel(screen, @model)
   expect bright_squares(frame) == @model.flashing()
 }
@@ -371,6 +376,7 @@ test "any keys and pauses, from any stage of a game or match, do what the model 
   set_time_limit(120s)
   var pair = under_way(opponent, pegs, seed, stage)
   for step in steps {
+    if pair.model.has_quit { return }
     match step {
       :key(key) => pair.press([key])
       :right_after_escape(key) => pair.press_right_after_escape(key)
@@ -386,11 +392,20 @@ test "any keys and pauses, from any stage of a game or match, do what the model 
   }
 }
 
-test "each key does what the model says, on either player's turn and on either screen" {
-  var pair = under_way(each(Opponent.all), each(2, 3), 1)
-  pair.press(each<List<Key>>([], [:l], [:l, :p], [:m]))
-  pair.press([each(Key.all)])
-  pair.wait()
+// Presses each key in a copy of this pair, and waits.
+fn Pair.try_each_key(self) {
+  for key in Key.all {
+    terminal = Terminal { app: @terminal.app, session: ui.Session.new((80, 22)) }
+    var pair = Pair { terminal, model: @model }
+    pair.press([key])
+    pair.wait()
+  }
+}
+
+test "each key does what the model says, on either player's turn and on every screen" {
+  var start = under_way(each(Opponent.all), each(2, 3), 1)
+  start.press(each<List<Key>>([], [:l], [:l, :p], [:m], [:l, :p, :q], [:m, :q], [:m, :t, :two]))
+  start.try_each_key()
 }
 
 test "each key does what the model says as either game of a match ends, and as game 2 begins" {
@@ -400,29 +415,24 @@ test "each key does what the model says as either game of a match ends, and as g
   var start = under_way(each(Opponent.all), pegs, 1, stage)
   start.press([:p])
   if pegs == 20 { start.press([:space]) }
-  for key in Key.all {
-    terminal = Terminal { app: start.terminal.app, session: ui.Session.new((80, 22)) }
-    var pair = Pair { terminal, model: start.model }
-    pair.press([key])
-    pair.wait()
-  }
+  start.try_each_key()
 }
 
-test "q quits, and any other key that the model doesn't know does nothing" {
+test "q and y quit, and any key that the model doesn't know does nothing" {
   var pair = under_way(:friend, 2, 1)
-  pair.press(each<List<Key>>([:l], [:m]))
+  pair.press(each<List<Key>>([:l], [:m], [:q]))
   for code in 0..128 {
     typed = "{Char(u8(code))}"
 
     // Ctrl-C interrupts, Ctrl-H is Backspace and Ctrl-Z suspends.
-    if typed is "q" | "\x03" | "\x08" | "\x1a" { continue }
+    if typed is "\x03" | "\x08" | "\x1a" { continue }
     if Key.all.any(key => key.typed == typed) { continue }
     pair.terminal.session.send_keys(typed)
     pair.expect_alike()
     expect not pair.terminal.session.has_quit()
   }
 
-  _ = pair.terminal.send("q")
+  _ = pair.terminal.send("qy")
   expect pair.terminal.session.has_quit()
 }
 
@@ -646,7 +656,7 @@ test "the menu keeps a match, and its choices apply only to what's started next"
   pair.press([:n])
   pair.expect_shown(["game 2 of 2", "You Blue"])
 
-  pair.press([:m, :f])
+  pair.press([:m, :f, :y])
   pair.play(game_a)
   pair.press([:n])
   pair.expect_shown(["Red wins, 35 squares to 28!"], but_not: ["Total", "Match", "match", "Player"])
@@ -688,12 +698,7 @@ test "each key does what the model says as a game or match opens, before and aft
   var start =
     under_way(each(Opponent.all), each(0, 1), 1, each(Stage.single_game, Stage.first_game))
   start.press(each<List<Key>>([:l, :p], [:l, :p, :c]))
-  for key in Key.all {
-    terminal = Terminal { app: start.terminal.app, session: ui.Session.new((80, 22)) }
-    var pair = Pair { terminal, model: start.model }
-    pair.press([key])
-    pair.wait()
-  }
+  start.try_each_key()
 }
 
 test "a swap that makes the computer Red starts a whole pause, though an earlier one was running" {

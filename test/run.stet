@@ -35,6 +35,8 @@ fn main() {
   wait_for(terminal, edit screen, "Blue (hard computer) to play.")
   wait_for(terminal, edit screen, "Red (you) to play.")
   terminal.add("q".bytes)
+  wait_for(terminal, edit screen, "This game will be lost.")
+  terminal.add("y".bytes)
 
   // Read to the end, since it can't end while the terminal's buffer is full.
   while tasks.limit_waits(10s, () => terminal.next()) is not none {}

@@ -1,0 +1,22 @@
+// Reads keys in the same way on every screen.
+import extra/term_ui as ui
+import extra/tui { Run, Style }
+
+// An Esc that arrives along with the next key, as it often does through tmux, is read as Alt and
+// that key. Just the Esc counts then. If both did, a stray Alt-y would throw the game away.
+pub fn is_escape_pressed() -> Bool {
+  var has_alt = false
+  ui.on_event(event => {
+    has_alt = event is :key(_, mods) and mods.has_alt
+    has_alt
+  })
+
+  has_alt or ui.is_pressed(:escape)
+}
+
+// Shows a line of the menu, and returns true when its key is pressed.
+pub fn choice(key: Char, title: Str) -> Bool {
+  key_style = Style { color: :numbered(123), bold: true }
+  ui.styled_text([Run { text: "  {key}  ", style: key_style }, Run { text: title }])
+  ui.is_pressed(:char(key))
+}
