@@ -69,9 +69,15 @@ test "q quits from the menu too" {
   expect main() == 0 and Terminal.mode is :normal
 }
 
-test "Ctrl-C isn't a success" {
+test "q and y quit a game that's under way" {
   run_as_written()
-  Stdin.after(1s, "\x03")
+  Stdin.after(1s, "f qy")
+  expect main() == 0 and Terminal.mode is :normal
+}
+
+test "Ctrl-C isn't a success, and never asks or waits for an answer" {
+  run_as_written()
+  Stdin.after(1s, each("\x03", "f \x03", "f q\x03"))
   expect main() == 130
 }
 

@@ -857,3 +857,75 @@ test "a Delete that arrives in two pieces doesn't throw a match away" {
 test "a slip onto q doesn't end a match, on either screen" {
   expect not started(each("tf q", "tf mq")).session.has_quit()
 }
+
+test "declining the question that a broken Delete brings up keeps the match and its undo" {
+  var pair = afresh([:t, :f, :space, :escape])
+  pair.terminal.session.advance(100ms)
+  pair.terminal.session.send_keys("[3~")
+  pair.model.press(:three)
+  pair.expect_shown(["This match will be lost. Do you want to start another?", "y Yes", "n No"])
+  pair.press([:n])
+  pair.expect_shown(["Back to the game"])
+  pair.press([:b])
+  pair.expect_shown(["game 1 of 2", "[●]", "Player 1 Red 63", "Player 2 Blue 0"])
+  pair.press([:u])
+  pair.expect_shown(["Neutral 63"])
+}
+
+test "only y answers yes to quitting, and Esc returns to the board as it was" {
+  var pair = afresh([:f, :space, :l, :p])
+  screen = pair.terminal.send("")
+  pair.press([:q])
+  pair.expect_shown(["This game will be lost. Do you want to quit?", "y Yes", "n No", "Esc"])
+  for key in [Key.space, Key.enter, Key.u, Key.q, Key.one] { pair.expect_ignored(key) }
+  expect pair.terminal.send("\x1b") == screen
+  expect pair.terminal.send("q\x1by") == screen and not pair.terminal.session.has_quit()
+  _ = pair.terminal.send("qy")
+  expect pair.terminal.session.has_quit()
+}
+
+test "y starts what was asked for, and the computer's peg alone doesn't put it under way" {
+  var pair = afresh([:f, :space, :m, :t, :two])
+  pair.expect_shown(["This game will be lost."])
+  pair.press([:y])
+  pair.expect_shown(["game 1 of 2", "You Red 0", "Computer (medium) Blue 0", "Neutral 63"])
+  pair.press([:c])
+  pair.wait()
+  pair.press([:q])
+  expect pair.terminal.game().pegs_played == 1 and pair.terminal.session.has_quit()
+}
+
+test "a match is under way between its games and as game 2 starts, until it has a result" {
+  twenty_pegs = List.filled_by(20, peg => Square(peg))
+  var pair = afresh([:t, :f])
+  pair.play(twenty_pegs)
+  pair.press([:q])
+  pair.expect_shown(["This match will be lost."])
+  pair.press([:n])
+  pair.expect_shown(["game 1 of 2", "Press n to start game 2."])
+  pair.press([:n, :q])
+  pair.expect_shown(["This match will be lost."])
+  pair.press([:n])
+  pair.play(twenty_pegs)
+  pair.expect_shown(["The match is a draw"])
+  pair.press([:q])
+  expect pair.terminal.session.has_quit()
+}
+
+test "a single game isn't under way once it has a result, unless that's taken back" {
+  var pair = under_way(each(Opponent.all), 20, 1)
+  is_undone = each(false, true)
+  if is_undone { pair.press([:u]) }
+  pair.press([:q])
+  expect pair.terminal.session.has_quit() != is_undone
+}
+
+test "the computer waits during the question, and then takes a whole pause" {
+  var terminal = started("1 q")
+  _ = terminal.wait(3s)
+  _ = terminal.send("n")
+  expect shows(terminal.wait(reply_delay - 1ms), ["Blue (easy computer) to play."])
+  expect terminal.game().pegs_played == 1
+  _ = terminal.wait(1ms)
+  expect terminal.game().pegs_played == 2
+}
