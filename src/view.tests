@@ -929,3 +929,12 @@ test "the computer waits during the question, and then takes a whole pause" {
   _ = terminal.wait(1ms)
   expect terminal.game().pegs_played == 2
 }
+
+test "Space does nothing while the computer thinks, though it's only read after the reply" {
+  var terminal = started("3 l")
+  _ = terminal.wait(reply_delay)
+  terminal.session.advance(100ms)
+  expect shows(terminal.send(" "), ["Red (you) to play."])
+  _ = terminal.wait(1h)
+  expect terminal.game().pegs_played == 2 and terminal.sitting().refusal is none
+}
