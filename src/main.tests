@@ -2,8 +2,10 @@
 import clock { FakeRandom }
 import sockets { FakeSignals }
 import system { FakeEnv, FakeLog, FakeStdin, FakeStdout }
+import tasks
 import unix { FakeTerminal }
 import extra/tui
+import ./model { Key }
 
 with Env = FakeEnv.new(),
   Log = FakeLog.new(),
@@ -91,4 +93,75 @@ test "the terminal is put back after SIGTERM" {
 test "it says so if there's no terminal" {
   Terminal.attached = false
   expect main() == 1 and Log.lines.any(line => line.contains("can't use the terminal"))
+}
+
+fn pegs_played(app: App) -> Int { app.sitting?.contest.game.pegs_played else 0 }
+
+// Types keys at these times into the real event loop, and returns the state at `end`.
+// Computing takes no simulated time, so each of the computer's pegs holds the loop up by a sleep.
+fn after_typing(bursts: [(Duration, Text)], thinking: Duration, end: Duration) -> App {
+  with Stdin = FakeStdin { input: [], stays_open: true }, Stdout, Console = FakeStdout.new() {
+    for (time, keys) in bursts { Stdin.after(time, keys) }
+    Stdin.after(end, "\x03")
+    var app = App.new(1)
+    _ = terminal.full_screen(time_to_stop, screen => with ScreenIo = screen.io() {
+      ui.run(edit app, (edit draft, edit provider) => with ui.View = edit provider {
+        (level, pegs) = (draft.sitting?.computer_to_play(), pegs_played(draft))
+        view.show(edit draft)
+        if level is not none and pegs_played(draft) > pegs { _ = tasks.sleep(thinking) }
+      })
+    })
+
+    app
+  }
+}
+
+// After each of these the computer is to play, and the cursor is on a square that it leaves free.
+table Opening | keys: Text | pegs: Int {
+  as_red      | "1 l"      | 1
+  as_blue     | "c1"       | 0
+  swapped     | "t1c"      | 0
+}
+
+const pause = 900ms
+
+type Milliseconds = Int where 2 <= it <= 5000
+
+// f is left out, since it would start a game with no computer in it.
+type Burst = List<Key> where it.size <= 8 and not it.has(:f)
+
+test "a peg key pressed while the computer thinks does nothing, and no other key is lost" (
+  opening: Opening,
+  milliseconds: Milliseconds,
+  keys: Burst,
+) {
+  run_as_written()
+  thinking = 1ms * milliseconds
+  appears = pause + thinking
+  typed = (keys + [each(Key.space, Key.enter)]).map(key => key.typed).join("")
+  early = after_typing([(0s, opening.keys), (pause + 1ms, typed)], thinking, appears + 800ms)
+
+  // The same comes of waiting for the reply, and pressing a key with no meaning for each peg key.
+  harmless = typed.replace(" ", "x").replace("\r", "x")
+  patient =
+    after_typing([(0s, opening.keys), (appears + 200ms, harmless)], thinking, appears + 800ms)
+  expect early.sitting == patient.sitting
+  expect early.is_menu_open == patient.is_menu_open and early.question == patient.question
+}
+
+test "a peg key works 0.2 s after the computer's peg appears, however long it thought" (
+  opening: Opening,
+  milliseconds: Milliseconds,
+) {
+  run_as_written()
+  thinking = 1ms * milliseconds
+  appears = pause + thinking
+  (leave, come_back) = each<(Text, Text)>(("", " "), ("m", "b\r"))
+  app = after_typing(
+    [(0s, opening.keys), (appears + 1ms, leave), (appears + 200ms, come_back)],
+    thinking,
+    appears + 800ms,
+  )
+
+  expect pegs_played(app) == opening.pegs + 2
 }
