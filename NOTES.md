@@ -28,6 +28,7 @@
     answer `y` to the question.
 14. Being asked, and declining, leave the game or match and what undo gives back exactly as they
     were.
+15. A peg key pressed on the computer's turn never presses my peg.
 
 ## Other rules that a player would notice
 - The frame is 9 squares by 7. Small frames hardly ever swing, and on large ones a single last peg
@@ -37,8 +38,11 @@
 - A peg may go in any square without one, even in the rival's territory. That's how bubbles form.
 - An empty frame is all neutral, and the first peg holds every square until the reply.
 - Equally many squares are a draw, and so are equal totals. A peg's own square counts.
-- While it's the computer's turn, pressing a peg does nothing. The menu keeps the game or match until
-  another is started.
+- Keys count in their order. So during the computer's pause, Space right behind a `u` or `c` that
+  gives you the turn presses your peg.
+- The moment after the computer's peg in which Space and Enter are ignored runs on through an undo,
+  a swap, the menu or a new game. It never applies between friends.
+- The menu keeps the game or match until another is started.
 - The computer waits behind the menu or the question, and then takes a whole pause again.
 - Undo takes back a person's last peg and the computer's reply to it, even after the result.
 - A preview changes only the picture of the board, and ends when a person's peg is accepted or game

@@ -46,6 +46,10 @@ includes the time between a match's games. Quitting or starting another then ask
 ahead, and `n` or Esc takes you back to where you were. Other keys do nothing there, but Ctrl-C
 still ends the program at once, and Ctrl-Z suspends it.
 
+Space and Enter do nothing on the computer's turn. One pressed while it thinks can't be told from
+one pressed just after, so they're also ignored for 0.15 s after its peg appears. They work again
+within 0.2 s, and no other key is lost.
+
 A bubble costs the film four edges in the open, three by a wall and two in a corner. So spread your
 pegs until going around them all is shorter than bubbling each one.
 

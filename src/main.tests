@@ -1,5 +1,6 @@
 // These tests run the real main on a fake terminal. Time is simulated, so waiting takes no time.
 import clock { FakeRandom }
+import sim
 import sockets { FakeSignals }
 import system { FakeEnv, FakeLog, FakeStdin, FakeStdout }
 import tasks
@@ -112,6 +113,8 @@ fn after_typing(bursts: [(Duration, Text)], thinking: Duration, end: Duration) -
       })
     })
 
+    // Whether a flash has ended depends on when the board was left, which differs between runs.
+    if edit app.sitting is some(sitting) { sitting.swung.clear() }
     app
   }
 }
@@ -136,6 +139,7 @@ test "a peg key pressed while the computer thinks does nothing, and no other key
   keys: Burst,
 ) {
   run_as_written()
+  sim.set_max_delay(0ms)  // The keys are timed to the millisecond.
   thinking = 1ms * milliseconds
   appears = pause + thinking
   typed = (keys + [each(Key.space, Key.enter)]).map(key => key.typed).join("")
@@ -154,6 +158,7 @@ test "a peg key works 0.2 s after the computer's peg appears, however long it th
   milliseconds: Milliseconds,
 ) {
   run_as_written()
+  sim.set_max_delay(0ms)  // The keys are timed to the millisecond.
   thinking = 1ms * milliseconds
   appears = pause + thinking
   (leave, come_back) = each<(Text, Text)>(("", " "), ("m", "b\r"))

@@ -52,6 +52,8 @@ pub data Model {
   row: Int = 3,
   is_previewing: Bool = false,
   is_flashing: Bool = false,
+  // Whether the computer's peg has only just appeared.
+  is_reply_new: Bool = false,
   refusal: Refusal? = none,
 }
 
@@ -140,10 +142,13 @@ fn Model.start(edit self, level: Level?) {
     has_game: true,
     is_match: @is_match_chosen,
     computer,
+    is_reply_new: @is_reply_new,
   }
 }
 
 fn Model.press_on_board(edit self, key: Key) {
+  if key is :space | :enter and @is_reply_new and @computer is not none { return }
+
   // A refusal is shown until the cursor or a peg is next touched.
   if key is not :p | :m | :escape | :b | :c | :t | :n | :one | :two | :three | :f | :y | :x {
     @refusal = none
@@ -204,7 +209,7 @@ fn Model.undo(edit self) {
 
 // The forecast and the preview have to show what pressing the peg gives, so they're found that way.
 fn Model.film_after_pressing(self) -> Film? {
-  var pressed = copy self
+  var pressed = Model { ..self, is_reply_new: false }
   pressed.press(:space)
   if pressed.squares == @squares { none } else { replay(pressed.squares).film }
 }

@@ -23,6 +23,9 @@ const needed_rows = 22
 const reply_delay = 900ms
 const flash_time = 450ms
 
+// How long the peg keys are ignored once the computer's peg is on the screen.
+const time_to_see_reply = 150ms
+
 spec fn is_peg_key(key: tui.Key, mods: tui.Mods) -> Bool {
   (key, mods) is (:enter | :char(' '), :plain)
 }
@@ -117,6 +120,12 @@ pub fn show(edit app: App) {
   claim Sitting.press_peg.calls.size <= 1, Sitting.undo.calls.size <= 1
   claim Sitting.swap_colors.calls.size <= 1
 
+  // Against the computer, no peg is pressed until its last one has been seen, which takes a timer.
+  claim before Sitting.press_peg(sitting) { sitting.computer is none or old app.reply is :seen }
+  claim if old app.reply is not :seen and app.reply is :seen {
+    old app.reply is :just_drawn and ui.after("reply seen", time_to_see_reply) returned true
+  }
+
   // Without a peg, an undo, a swap, a reply or a new start, the contest stays as it is.
   claim is_same_contest(app.sitting, old app.sitting)
     or Sitting.press_peg called
@@ -141,6 +150,18 @@ pub fn show(edit app: App) {
       game_screen(edit app)
     }
   }))
+
+  follow_reply(edit app)
+}
+
+// A timer that's set along with the computer's peg counts from before it began to think. So the
+// first one only waits for the next frame, and the second counts from there.
+fn follow_reply(edit app: App) {
+  match app.reply {
+    :undrawn => if ui.after("reply drawn", 1ms) { app.reply = :just_drawn }
+    :just_drawn => if ui.after("reply seen", time_to_see_reply) { app.reply = :seen }
+    :seen => {}
+  }
 }
 
 fn game_screen(edit app: App) {
@@ -158,6 +179,7 @@ fn game_screen(edit app: App) {
 
   claim after ui.after(name, _) returned true { name != "reply" or App.play_for_computer called }
 
+  ignores_peg_keys = app.ignores_peg_keys()
   edit sitting = app.sitting else panic("the menu stays open until there's a game")
   ui.column(() => {
     ui.row(gap: 3, () => {
@@ -176,7 +198,7 @@ fn game_screen(edit app: App) {
   if is_pressed_either(:down, 'j') { sitting.move_cursor(0, 1) }
   if is_pressed_either(:up, 'k') { sitting.move_cursor(0, -1) }
   if is_pressed_either(:right, 'l') { sitting.move_cursor(1, 0) }
-  if is_pressed_either(:enter, ' ') { sitting.press_peg() }
+  if not ignores_peg_keys and is_pressed_either(:enter, ' ') { sitting.press_peg() }
   if is_backspace_pressed() or ui.is_pressed(:char('u')) { sitting.undo() }
   if ui.is_pressed(:char('c')) { sitting.swap_colors() }
   if ui.is_pressed(:char('n')) { sitting.start_second_game() }

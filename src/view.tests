@@ -23,6 +23,11 @@ fn Terminal.wait(edit self, time: Duration) -> Text {
   @send("")
 }
 
+// Lets the time run out for which peg keys are ignored after the computer's peg.
+fn Terminal.look_at_reply(edit self) {
+  for time in [1ms, time_to_see_reply] { _ = @wait(time) }
+}
+
 fn Terminal.sitting(self) -> Sitting { @app.sitting else panic("no game has started") }
 
 fn Terminal.game(self) -> Game { @sitting().contest.game }
@@ -157,6 +162,7 @@ test "a game against the computer runs to its end" {
   for square in 0..20 {
     _ = terminal.send(keys_for([square * 3]))
     _ = terminal.wait(reply_delay)
+    terminal.look_at_reply()
   }
 
   expect shows(terminal.send(""), ["(medium computer) wins"])
@@ -172,6 +178,7 @@ test "undo takes back one peg between friends, even the last, and skips refused 
 test "undo takes back the computer's reply too, but not its opening" {
   var terminal = started("c1")
   _ = terminal.wait(reply_delay)
+  terminal.look_at_reply()
   opening = terminal.game()
   _ = terminal.send(keys_for([if opening.last_peg == 0 { 1 } else { 0 }]))
   _ = terminal.wait(each(0s, reply_delay))  // The reply may not have come yet.
@@ -256,10 +263,13 @@ fn Pair.move_to(edit self, square: Square) {
   @press(across + List.filled(down.abs(), if down > 0 { Key.j } else { Key.k }))
 }
 
-// The model says whether the computer has to reply, and leaves the square to it.
-fn Pair.wait(edit self) {
+// The model says whether the computer has to reply, and leaves the square to it. After a hasty
+// wait, the next key comes just as the reply appears.
+fn Pair.wait(edit self, is_hasty: Bool = false) {
   if @model.has_quit { return }
-  _ = @terminal.wait(reply_delay)
+  for time in [1ms, reply_delay - 1ms] { _ = @terminal.wait(time) }
+  if not is_hasty { @terminal.look_at_reply() }
+  @model.is_reply_new = is_hasty and @model.is_reply_due()
   if @model.is_on_board() { @model.is_flashing = false }
   if @model.is_reply_due() {
     @model.add_peg(@terminal.game().last_peg else panic("there was no reply"))
@@ -362,7 +372,15 @@ fn Pair.play_until(edit self, pegs: Int, edit rng: random.Rng) {
 
 // Pegs, undos, swaps and n have steps of their own, since single keys would seldom get far into a
 // game.
-type Step = key(Key) | right_after_escape(Key) | peg_at(Square) | undo | swap | next_game | wait
+type Step =
+  | key(Key)
+  | right_after_escape(Key)
+  | peg_at(Square)
+  | undo
+  | swap
+  | next_game
+  | wait(Bool)
+
 type Steps = List<Step> where it.size <= 40
 type PegCount = Int where 0 <= it <= 20
 
@@ -387,7 +405,7 @@ test "any keys and pauses, from any stage of a game or match, do what the model 
       :undo => pair.press([:u])
       :swap => pair.press([:c])
       :next_game => pair.press([:n])
-      :wait => pair.wait()
+      :wait(is_hasty) => pair.wait(is_hasty)
     }
   }
 }
@@ -720,7 +738,8 @@ test "a swap that comes at the moment of the computer's opening peg leaves the f
 test "a peg that arrives along with a swap flashes for the usual time" {
   var terminal = started("c1")
   _ = terminal.wait(reply_delay)
-  _ = terminal.wait(each(flash_time - 1ms, flash_time))
+  _ = terminal.wait(1ms)
+  _ = terminal.wait(each(flash_time - 2ms, flash_time - 1ms))
   _ = terminal.send("c ")
   _ = terminal.wait(flash_time - 1ms)
   expect terminal.sitting().swung.size == 63
@@ -937,4 +956,11 @@ test "Space does nothing while the computer thinks, though it's only read after 
   expect shows(terminal.send(" "), ["Red (you) to play."])
   _ = terminal.wait(1h)
   expect terminal.game().pegs_played == 2 and terminal.sitting().refusal is none
+}
+
+test "each key does what the model says just as the computer's peg appears" {
+  var start = afresh(each<List<Key>>([:one, :space, :l], [:c, :one]))
+  start.wait(is_hasty: true)
+  start.press(each<List<Key>>([], [:u], [:c], [:m, :b], [:q, :n], [:m, :one, :y], [:m, :f, :y]))
+  if not start.model.has_quit { start.try_each_key() }
 }
