@@ -964,3 +964,16 @@ test "each key does what the model says just as the computer's peg appears" {
   start.press(each<List<Key>>([], [:u], [:c], [:m, :b], [:q, :n], [:m, :one, :y], [:m, :f, :y]))
   if not start.model.has_quit { start.try_each_key() }
 }
+
+test "a match can be started, played and quit with Caps Lock on" {
+  var terminal = started("TFL ")
+  expect shows(terminal.send(""), ["game 1 of 2", "Player 1 Red 63"])
+  expect terminal.game().last_peg == samples.square("f4")
+  expect shows(terminal.send("JP"), ["With a peg at f5:", "Preview is on"])
+  expect shows(terminal.send("U"), ["Neutral 63"])
+  expect shows(terminal.send(" MBQ"), ["This match will be lost."])
+  expect shows(terminal.send("N"), ["Player 1 Red 63"])
+  expect terminal.game().last_peg == samples.square("f5")
+  _ = terminal.send("QY")
+  expect terminal.session.has_quit()
+}
