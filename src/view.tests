@@ -977,3 +977,17 @@ test "a match can be started, played and quit with Caps Lock on" {
   _ = terminal.send("QY")
   expect terminal.session.has_quit()
 }
+
+test "every capital does just what its small letter does, on every screen and at any stage" {
+  set_time_limit(120s)
+  var start = under_way(each(Opponent.all), each(0, 3, 20), 1, :first_game).terminal
+  _ = start.send(each("", "m", "q", "mf"))
+  for prefix in ["", "\x1b"] {
+    for letter in "abcdefghijklmnopqrstuvwxyz".chars {
+      var small = Terminal { app: start.app }, capital = Terminal { app: start.app }
+      expect capital.send("{prefix}{letter.upper_ascii()}") == small.send("{prefix}{letter}")
+      expect capital.app.sitting == small.app.sitting
+      expect capital.session.has_quit() == small.session.has_quit()
+    }
+  }
+}
