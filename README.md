@@ -41,6 +41,8 @@ Before that, `t` switches between a single game and a match, and `c` changes you
 | `m` or Esc | Open the menu, for the rules or a new game |
 | `q` | Quit |
 
+A capital does just what its small letter does, on every screen.
+
 A game or match is under way while a person has a peg in it and it has no final result, which
 includes the time between a match's games. Quitting or starting another then asks first. `y` goes
 ahead, and `n` or Esc takes you back to where you were. Other keys do nothing there, but Ctrl-C

@@ -2,6 +2,11 @@
 import extra/term_ui as ui
 import extra/tui { Run, Style }
 
+// A letter counts as a capital too, so that Caps Lock makes no difference.
+pub fn is_typed(key: Char) -> Bool {
+  ui.is_pressed(:char(key)) or ui.is_pressed(:char(key.upper_ascii()))
+}
+
 // An Esc that arrives along with the next key, as it often does through tmux, is read as Alt and
 // that key. Just the Esc counts then. If both did, a stray Alt-y would throw the game away.
 pub fn is_escape_pressed() -> Bool {
@@ -18,5 +23,5 @@ pub fn is_escape_pressed() -> Bool {
 pub fn choice(key: Char, title: Str) -> Bool {
   key_style = Style { color: :numbered(123), bold: true }
   ui.styled_text([Run { text: "  {key}  ", style: key_style }, Run { text: title }])
-  ui.is_pressed(:char(key))
+  is_typed(key)
 }

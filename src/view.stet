@@ -6,7 +6,7 @@ import ./contest { MatchResult, Player }
 import ./film { Color }
 import ./game { Game }
 import ./grid
-import ./keys { is_escape_pressed }
+import ./keys { is_escape_pressed, is_typed }
 import ./menu
 import ./picture { Accents, look_of }
 import ./question
@@ -31,20 +31,24 @@ spec fn is_peg_key(key: tui.Key, mods: tui.Mods) -> Bool {
 }
 
 spec fn is_undo_key(key: tui.Key, mods: tui.Mods) -> Bool {
-  (key, mods) is (:backspace | :char('u'), :plain) | (:char('h'), :ctrl)
+  (key, mods) is (:backspace | :char('u' | 'U'), :plain) | (:char('h'), :ctrl)
 }
 
 spec fn is_next_game_key(key: tui.Key, mods: tui.Mods) -> Bool {
-  (key, mods) is (:char('n'), :plain)
+  (key, mods) is (:char('n' | 'N'), :plain)
 }
 
-spec fn is_swap_key(key: tui.Key, mods: tui.Mods) -> Bool { (key, mods) is (:char('c'), :plain) }
+spec fn is_swap_key(key: tui.Key, mods: tui.Mods) -> Bool {
+  (key, mods) is (:char('c' | 'C'), :plain)
+}
 
 spec fn is_start_key(key: tui.Key, mods: tui.Mods) -> Bool {
-  (key, mods) is (:char('1' | '2' | '3' | 'f'), :plain)
+  (key, mods) is (:char('1' | '2' | '3' | 'f' | 'F'), :plain)
 }
 
-spec fn is_yes_key(key: tui.Key, mods: tui.Mods) -> Bool { (key, mods) is (:char('y'), :plain) }
+spec fn is_yes_key(key: tui.Key, mods: tui.Mods) -> Bool {
+  (key, mods) is (:char('y' | 'Y'), :plain)
+}
 
 spec fn is_board_shown(app: App) -> Bool { not app.is_menu_open and app.question is none }
 
@@ -199,22 +203,20 @@ fn game_screen(edit app: App) {
   if is_pressed_either(:up, 'k') { sitting.move_cursor(0, -1) }
   if is_pressed_either(:right, 'l') { sitting.move_cursor(1, 0) }
   if not ignores_peg_keys and is_pressed_either(:enter, ' ') { sitting.press_peg() }
-  if is_backspace_pressed() or ui.is_pressed(:char('u')) { sitting.undo() }
-  if ui.is_pressed(:char('c')) { sitting.swap_colors() }
-  if ui.is_pressed(:char('n')) { sitting.start_second_game() }
-  if ui.is_pressed(:char('p')) { sitting.is_previewing = not sitting.is_previewing }
+  if is_backspace_pressed() or is_typed('u') { sitting.undo() }
+  if is_typed('c') { sitting.swap_colors() }
+  if is_typed('n') { sitting.start_second_game() }
+  if is_typed('p') { sitting.is_previewing = not sitting.is_previewing }
   if ui.after("flash {sitting.contest.game.pegs_played}", flash_time) { sitting.swung.clear() }
   if sitting.computer_to_play() is not none and ui.after("reply", reply_delay) {
     app.play_for_computer()
   }
 
-  if is_escape_pressed() or ui.is_pressed(:char('m')) { app.is_menu_open = true }
-  if ui.is_pressed(:char('q')) { question.ask_or_do(edit app, :quit) }
+  if is_escape_pressed() or is_typed('m') { app.is_menu_open = true }
+  if is_typed('q') { question.ask_or_do(edit app, :quit) }
 }
 
-fn is_pressed_either(key: tui.Key, letter: Char) -> Bool {
-  ui.is_pressed(key) or ui.is_pressed(:char(letter))
-}
+fn is_pressed_either(key: tui.Key, letter: Char) -> Bool { ui.is_pressed(key) or is_typed(letter) }
 
 // Some terminals send Ctrl-H for Backspace.
 fn is_backspace_pressed() -> Bool {

@@ -229,7 +229,8 @@ test "any keys can be pressed in a window of any size" (choices: List<u8>, colum
   terminal.session.resize((Int(columns) / 2, Int(rows) / 8))
   _ = terminal.send("")
   for choice in choices.first_items(40) {
-    events = terminal.session.active_events().filter(event => event is not :key(:char('q'), _))
+    events =
+      terminal.session.active_events().filter(event => event is not :key(:char('q' | 'Q'), _))
     terminal.session.send_event(events[choice % events.size])
     _ = terminal.wait(if choice % 3 == 0 { reply_delay } else { 0s })
   }
@@ -444,7 +445,7 @@ test "q and y quit, and any key that the model doesn't know does nothing" {
 
     // Ctrl-C interrupts, Ctrl-H is Backspace and Ctrl-Z suspends.
     if typed is "\x03" | "\x08" | "\x1a" { continue }
-    if Key.all.any(key => key.typed == typed) { continue }
+    if Key.all.any(key => key.typed == typed.lower_ascii()) { continue }
     pair.terminal.session.send_keys(typed)
     pair.expect_alike()
     expect not pair.terminal.session.has_quit()
