@@ -1,3 +1,5 @@
+import colors { ColorSupport }
+
 fn painted(film: Film, accents: Accents = Accents {}) -> Text {
   var frame = Frame.new((width, height))
   draw(edit frame, film, accents)
@@ -179,4 +181,21 @@ test "nothing on a board covers the walls or the labels" (
     label = if y % 2 == 0 { "{y / 2}" } else { " " }
     expect lines[y].starts_with("{label} ║") and lines[y].ends_with("║")
   }
+}
+
+// Returns the style of each cell, as a terminal with these colors is told to show it.
+fn styles_shown(film: Film, accents: Accents, palette: ColorSupport) -> List<List<Style>> {
+  var frame = Frame.new((width, height))
+  draw(edit frame, film, accents)
+  var display = tui.Display.new(tui.Modes { palette }), terminal = tui.Pane.new(width, height, 0)
+  _ = terminal.push(display.draw(frame))
+  rows = terminal.frame(0).runs()
+  rows.map(row => row.flat_map(run => List.filled(run.text.char_count(), run.style)))
+}
+
+test "with 16 colors, a square that Red wins flashes" {
+  film = film_with([31], [])
+  (x, y) = place_of(0)
+  during = styles_shown(film, Accents { flashing: [0] }, :ansi16)
+  expect during[y][x].background != styles_shown(film, Accents {}, :ansi16)[y][x].background
 }
