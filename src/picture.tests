@@ -199,3 +199,22 @@ test "with 16 colors, a square that Red wins flashes" {
   during = styles_shown(film, Accents { flashing: [0] }, :ansi16)
   expect during[y][x].background != styles_shown(film, Accents {}, :ansi16)[y][x].background
 }
+
+test "with any palette, a flash changes each square's background, and nothing on it is hidden" (
+  pegs: List<(Square, Color)>,
+  cursor: Square?,
+  last_peg: Square?,
+) {
+  palette = each<ColorSupport>(:ansi16, :ansi256, :true_color)
+  film = film_of(pegs)
+  flashing = List.filled_by(63, square => Square(square))
+  during = styles_shown(film, Accents { cursor, last_peg, flashing }, palette)
+  afterwards = styles_shown(film, Accents { cursor, last_peg }, palette)
+  for square in 0..63 {
+    (middle, y) = place_of(square)
+    for x in middle - 1..=middle + 1 {
+      expect during[y][x].background != afterwards[y][x].background
+      for style in [during[y][x], afterwards[y][x]] { expect style.color != style.background }
+    }
+  }
+}
