@@ -47,6 +47,8 @@
 - Undo takes back a person's last peg and the computer's reply to it, even after the result.
 - A preview changes only the picture of the board, and ends when a person's peg is accepted or game
   2 starts. The computer's peg doesn't end it.
+- The squares that a peg makes change hands flash, in white on a brighter background, with 16 colors
+  or more. No peg or mark ever has the color of its background.
 - The reason for a refused peg is shown until a key for the cursor, a peg or undo is pressed, `c`
   swaps the colors or game 2 starts.
 - A key that arrives along with an Esc is dropped, and only the Esc counts. A terminal sends the

@@ -15,11 +15,12 @@ pub const width = left + grid.columns * pitch_across + 1
 pub const height = top + grid.rows * pitch_down + 1
 
 // Each side has its own shapes too, so the game can be played without color.
-// The colors are numbers in the terminal's palette of 256.
+// The colors are numbers in the terminal's palette of 256. A terminal with only 16 gets the nearest
+// of those, so two that are close can become one.
 pub data Look { name: Text, peg: Text, mark: Text, ink: u8, wash: u8, flash: u8 }
 
 pub table look_of(holder: Color?) -> Look {
-  some(:red)  => Look { name: "Red", peg: "●", mark: "+", ink: 203, wash: 52, flash: 124 }
+  some(:red)  => Look { name: "Red", peg: "●", mark: "+", ink: 203, wash: 52, flash: 160 }
   some(:blue) => Look { name: "Blue", peg: "■", mark: "~", ink: 75, wash: 17, flash: 20 }
   none        => Look { name: "Neutral", peg: " ", mark: "·", ink: 245, wash: 234, flash: 239 }
 }
@@ -68,16 +69,20 @@ pub fn draw(edit frame: Frame, film: Film, accents: Accents) {
 fn draw_square(edit frame: Frame, film: Film, square: Square, accents: Accents) {
   (x, y) = middle_of(square)
   look = look_of(film.holders[square])
-  background = tui.Color.numbered(if accents.flashing.has(square) { look.flash } else { look.wash })
+  is_flashing = accents.flashing.has(square)
+  background = tui.Color.numbered(if is_flashing { look.flash } else { look.wash })
+
+  // With 16 colors, each side's flash is the color of its own ink.
+  ink = if is_flashing { white } else { tui.Color.numbered(look.ink) }
   (brackets, color) = if square == accents.cursor {
     ("[ ]", white)
   } else {
-    (if square == accents.last_peg { "( )" } else { "   " }, tui.Color.numbered(look.ink))
+    (if square == accents.last_peg { "( )" } else { "   " }, ink)
   }
 
   frame.put(x - 1, y, brackets, Style { color, background, bold: true })
   has_peg = film.pegs[square] is not none
-  style = Style { color: :numbered(look.ink), background, bold: has_peg, dim: not has_peg }
+  style = Style { color: ink, background, bold: has_peg, dim: not has_peg and not is_flashing }
   frame.put(x, y, if has_peg { look.peg } else { look.mark }, style)
 }
 
