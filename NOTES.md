@@ -1,11 +1,5 @@
 # Notes
 
-## Open questions about the spec
-- Should `c` do anything as game 2 of a match begins? You have no peg on that board, so the ticket's
-  words would swap there. But you'd then play one color twice, against rule 9, and beginning the
-  whole match again would take away your pegs of game 1, against rule 11. So in game 2 `c` does
-  nothing, and isn't offered.
-
 ## Rules that must always hold
 1. No film that separates the two colors is shorter than the one on the board. Walls cost nothing.
 2. Rival pegs never share a region.
@@ -56,8 +50,8 @@
 
 Swapping colors:
 - Against the computer, `c` on the board swaps the colors while you have no peg in the game or
-  match, as often as you like and also after undoing your pegs. At any other time, and between
-  friends, it does nothing. The board's screen offers `c` exactly when it would swap.
+  match, as often as you like and also after undoing your pegs. At any other time, in game 2 and
+  between friends, it does nothing. The board's screen offers `c` exactly when it would swap.
 - The game begins again on an empty frame, without the computer's opening peg. If the computer is
   now Red, it opens after a whole pause. Otherwise it waits for your peg.
 - A swap keeps the type of play, the cursor, the preview and the menu's choices. Undo doesn't take

@@ -52,6 +52,9 @@ Space and Enter do nothing on the computer's turn. One pressed while it thinks c
 one pressed just after, so they're also ignored for 0.15 s after its peg appears. They work again
 within 0.2 s, and no other key is lost.
 
+Pasted text is ignored. If the end of a paste never arrives, the keys after it are swallowed too,
+even Ctrl-C, since they can't be told from pasted text.
+
 A bubble costs the film four edges in the open, three by a wall and two in a corner. So spread your
 pegs until going around them all is shorter than bubbling each one.
 
