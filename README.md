@@ -107,6 +107,12 @@ At the keyboard:
 - On the board, only Space, Enter, `u`, Backspace, `c`, `n` and the computer's reply change a game
   or match. Moving the cursor and previewing never do.
 - The menu leaves a game or match as it is, unless `1`, `2`, `3` or `f` starts another.
+- A game or match that's under way is never quit or replaced, unless `y` answers the question about
+  just that. This leaves out Ctrl-C, signals and a closed terminal, which end the program at once.
+- Being asked, and declining, leave the game or match and what undo gives back exactly as they were.
+  The computer doesn't move during the question.
+- After the computer's peg, you can't press one against it until a timer has run out. That this
+  catches every key pressed while it thought is only tested.
 - Only Space or Enter presses a person's peg, and only `u` or Backspace takes one back. Only `c`
   swaps with the computer. Only `n` starts game 2, and only between the games.
 - While the board shows the computer's turn, the timer for its reply is set. When that runs out, the
@@ -127,11 +133,16 @@ enough memory and stack.
 - **That each key does its job, and that the computer's pause ends.** Random keys and pauses, from
   every stage of a game or match, are compared with a plain model after each step. Other tests
   check that the computer takes a whole pause after a swap, and that a swap leaves the menu alone.
+  Each capital is compared with its small letter on every screen.
+- **Keys pressed while the computer thinks.** With random keys and up to 5 s of thinking, Space and
+  Enter do nothing, no other key is lost, and both work 0.2 s after its peg appears.
 - **What the screen says.** The same test compares the board and every word beside it, at 80 by 22:
   the scores, the totals and whose they are, the film's length, the result, the forecast and the
-  preview. It also compares the squares that flash, the offer of `c` and the menu's choices.
+  preview. It also compares the squares that flash, the offer of `c`, the menu's choices and the
+  question.
 - **The picture.** Random boards check each peg, holder and color, solid and dashed film, the
-  joints, the walls and the labels.
+  joints, the walls and the labels. With 16 colors, 256 or more, they check that a flash changes a
+  square's background, and that no peg or mark has the color of its background.
 - **The computer's levels.** They look one, two and four pegs ahead, each beats the one below it in
   sample games, and their games differ.
 - **Starting, quitting and putting the terminal back.**
@@ -148,7 +159,9 @@ search at its full depth.
 | src/contest.stet | A single game or a match: the players' colors, their totals and the match's result |
 | src/computer.stet | The computer's search, whose lemmas are in src/proofs/computer.stet |
 | src/app.stet | The state of the interface |
-| src/view.stet, src/menu.stet | The screens and their keys |
+| src/view.stet, src/menu.stet | The board's screen and the menu, and their keys |
+| src/question.stet | Quitting or starting afresh, and the question that may come first |
+| src/keys.stet | How every screen reads letters and Esc |
 | src/picture.stet | Painting the board |
 | src/model.tests | The plain model of the interface that src/view.tests compares it with |
 | src/samples.tests | Whole games that the tests of matches play |

@@ -130,6 +130,10 @@ pub fn show(edit app: App) {
     old app.reply is :just_drawn and ui.after("reply seen", time_to_see_reply) returned true
   }
 
+  claim every App.play_for_computer(played) returned _ {
+    played.reply is not :undrawn or app.reply is not :seen
+  }
+
   // Without a peg, an undo, a swap, a reply or a new start, the contest stays as it is.
   claim is_same_contest(app.sitting, old app.sitting)
     or Sitting.press_peg called
