@@ -96,6 +96,20 @@ test "it says so if there's no terminal" {
   expect main() == 1 and Log.lines.any(line => line.contains("can't use the terminal"))
 }
 
+test "--help prints the usage, and exits with 0" {
+  Env.arguments = ["--help"]
+
+  // The program quits without returning from main, which would end the test too, but for the task.
+  tasks.each_index(1, _ => { _ = main() })
+  expect tasks.Exit.quit(0) called and Stdout.out.starts_with("usage: soap-film")
+}
+
+test "an operand is refused" {
+  Env.arguments = ["extra"]
+  expect main() == 2 and Stdout.out.is_empty()
+  expect Log.lines.any(line => line.contains("it doesn't take any operands"))
+}
+
 fn pegs_played(app: App) -> Int { app.sitting?.contest.game.pegs_played else 0 }
 
 // Types keys at these times into the real event loop, and returns the state at `end`.

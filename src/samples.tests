@@ -12,4 +12,4 @@ pub const game_c = squares("a1 c1 a2 c2 a3 c3 a4 b4 a5 b5 a6 b6 a7 b7 b1 i1 b2 i
 
 pub fn square(name: Str) -> Square { Int(name[1] - '1') * 9 + Int(name[0] - 'a') }
 
-fn squares(names: Str) -> List<Square> { names.words().map(name => square(name)) }
+pub fn squares(names: Str) -> List<Square> { names.words().map(name => square(name)) }

@@ -992,3 +992,74 @@ test "every capital does just what its small letter does, on every screen and at
     }
   }
 }
+
+test "two pegs in corners each get a dashed bubble, and a third leaves one solid bubble" {
+  var pair = afresh([:f])
+  pair.play(samples.squares("a1 i7"))
+  pair.expect_shown(["+ Red 1 ", "~ Blue 1 ", "Neutral 61", "is 2 edges long"])
+  pair.expect_shown(["1 ║ ● ╎", "║╌╌╌╯", "╭╌╌╌║", "╎[■]║"], but_not: ["━", "┃"])
+  pair.play(samples.squares("b1"))
+  pair.expect_shown(["+ Red 62", "~ Blue 1 ", "Neutral 0", "is 2 edges long"])
+  pair.expect_shown(["┏━━━║", "┃ ■ ║"], but_not: ["╌", "╎"])
+}
+
+test "the panel counts a film that crosses the frame along with a bubble" {
+  var pair = afresh([:f])
+  pair.play(samples.squares("c2 g2 c4 g4 c6 g6 a7 b5"))
+  pair.expect_shown(["+ Red 19", "~ Blue 22", "Neutral 22", "is 11 edges long", "Red to play."])
+}
+
+test "pasted text does nothing, on the board or in answer to the question" {
+  var pair = afresh([:f, :space, :l])
+  _ = pair.terminal.send("\x1b[200~ uqy\x1b[201~")
+  pair.expect_alike()
+  pair.expect_shown(["(●) [+]", "Blue to play.", "With a peg at f4:"])
+  pair.press([:q])
+  _ = pair.terminal.send("\x1b[200~y\x1b[201~")
+  pair.expect_alike()
+  pair.expect_shown(["This game will be lost."])
+}
+
+test "the reason for a refusal outlasts the menu, the question and a preview" {
+  var pair = afresh([:f, :space, :space])
+  pair.expect_shown(["There's already a peg at e4."])
+  for (first, second) in [(Key.m, Key.b), (Key.q, Key.n), (Key.p, Key.p)] {
+    pair.press([first, second])
+    pair.expect_shown(["There's already a peg at e4."])
+  }
+}
+
+test "a small window shows the whole question, and the game is there when it's enlarged" {
+  var pair = afresh([:f, :space, :q])
+  pair.terminal.session.resize((40, 10))
+  pair.expect_shown([
+    "Enlarge the window to 80×22",
+    "This game will be lost. Do you want to quit?",
+    "y Yes, quit",
+    "n No, keep it (or Esc)",
+  ])
+  pair.terminal.session.resize((80, 22))
+  pair.press([:n])
+  expect pair.terminal.game() == replay(samples.squares("e4"))
+  pair.expect_shown(["[●]", "Blue to play."])
+}
+
+test "the question names what would be lost, and declining keeps the menu's choices" {
+  var pair = afresh([:f, :space, :m, :t, :c, :three])
+  pair.expect_shown(["This game will be lost"], but_not: ["This match"])
+  pair.press([:n])
+  pair.expect_shown(["You've chosen a match", "you're Blue in game 1"])
+  pair.press([:three, :y])
+  pair.expect_shown(["game 1 of 2", "Neutral 63", "Red (hard computer) to play."])
+}
+
+test "a match is under way again when its result is taken back, until it's finished again" {
+  twenty_pegs = List.filled_by(20, peg => Square(peg))
+  var pair = second_game_after(twenty_pegs)
+  pair.play(twenty_pegs)
+  pair.expect_shown(["Blue won game 2, 53 squares to 10.", "The match is a draw, 63 each."])
+  pair.press([:u, :q])
+  pair.expect_shown(["This match will be lost."])
+  pair.press([:n, :space, :m, :f])
+  pair.expect_shown(["game 1 of 2", "Neutral 63"], but_not: ["will be lost"])
+}
