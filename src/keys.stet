@@ -1,6 +1,6 @@
 // Reads keys in the same way on every screen.
 import extra/term_ui as ui
-import extra/tui { Run, Style }
+import extra/tui
 
 // A letter counts as a capital too, so that Caps Lock makes no difference.
 pub fn is_typed(key: Char) -> Bool {
@@ -19,9 +19,11 @@ pub fn is_escape_pressed() -> Bool {
   has_alt or ui.is_pressed(:escape)
 }
 
-// Shows a line of the menu, and returns true when its key is pressed.
-pub fn choice(key: Char, title: Str) -> Bool {
-  key_style = Style { color: :numbered(123), bold: true }
-  ui.styled_text([Run { text: "  {key}  ", style: key_style }, Run { text: title }])
-  is_typed(key)
+pub fn is_pressed_either(key: tui.Key, letter: Char) -> Bool {
+  ui.is_pressed(key) or is_typed(letter)
+}
+
+// Some terminals send Ctrl-H for Backspace.
+pub fn is_backspace_pressed() -> Bool {
+  ui.is_pressed(:backspace) or ui.is_pressed(:char('h'), mods: :ctrl)
 }

@@ -1,9 +1,10 @@
 // The first screen, which explains the game and starts one.
 import extra/term_ui as ui
 import ./app { App }
-import ./keys { choice, is_escape_pressed }
+import ./keys { is_escape_pressed }
 import ./picture { look_of }
 import ./question { ask_or_do }
+import ./widgets { choice }
 
 const rules = [
   "Take turns pressing pegs into any free squares. After each one, a soap film settles along the "

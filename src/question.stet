@@ -1,8 +1,8 @@
 // Asks before a game or match that's under way is lost.
 import extra/term_ui as ui
-import extra/tui { Style }
 import ./app { App, Request, is_under_way }
-import ./keys { choice, is_escape_pressed }
+import ./keys { is_escape_pressed }
+import ./widgets { bold, choice }
 
 // Asks first if something is under way, and otherwise acts at once.
 pub fn ask_or_do(edit app: App, request: Request) {
@@ -28,7 +28,7 @@ pub fn show(edit app: App, request: Request) {
     :start(_) => "start another"
   }
 
-  ui.text("This {kind} will be lost. Do you want to {action}?", style: Style { bold: true })
+  ui.text("This {kind} will be lost. Do you want to {action}?", style: bold)
   ui.column(() => {
     if choice('y', "Yes, {action}") { carry_out(edit app, request) }
     if choice('n', "No, keep it (or Esc)") or is_escape_pressed() { app.question = none }

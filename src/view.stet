@@ -6,14 +6,11 @@ import ./contest { MatchResult, Player }
 import ./film { Color }
 import ./game { Game }
 import ./grid
-import ./keys { is_escape_pressed, is_typed }
+import ./keys { is_backspace_pressed, is_escape_pressed, is_pressed_either, is_typed }
 import ./menu
 import ./picture { Accents, look_of }
 import ./question
-
-const bold = Style { bold: true }
-const reverse_video = Style { reverse: true }
-const muted = Style { dim: true }
+import ./widgets { bold, muted, reverse_video }
 
 // In a smaller window the game still plays, but some of it is cut off.
 const needed_columns = 80
@@ -218,13 +215,6 @@ fn game_screen(edit app: App) {
 
   if is_escape_pressed() or is_typed('m') { app.is_menu_open = true }
   if is_typed('q') { question.ask_or_do(edit app, :quit) }
-}
-
-fn is_pressed_either(key: tui.Key, letter: Char) -> Bool { ui.is_pressed(key) or is_typed(letter) }
-
-// Some terminals send Ctrl-H for Backspace.
-fn is_backspace_pressed() -> Bool {
-  ui.is_pressed(:backspace) or ui.is_pressed(:char('h'), mods: :ctrl)
 }
 
 fn board(sitting: Sitting) {
