@@ -2,8 +2,11 @@
 import random
 import extra/tui { Frame }
 import ./computer { choose }
+import ./film { Color }
+import ./game { Game }
 import ./grid { Square }
 import ./model { Key, Model, replay }
+import ./picture { look_of }
 import ./samples { game_a, game_b, game_c }
 
 type Terminal { app: App = App.new(1), session: ui.Session = ui.Session.new((80, 24)) }
