@@ -1,21 +1,16 @@
-// What the screen shows, and what each key does.
+// Chooses the screen: the question, the menu or the board. Every key passes through here, so this
+// is where the claims say which key may do what.
 import extra/term_ui as ui
 import extra/tui
 import ./app { App, Request, Sitting, is_same_contest, is_under_way }
-import ./keys { is_backspace_pressed, is_escape_pressed, is_pressed_either, is_typed }
+import ./board
 import ./menu
-import ./panel
-import ./picture { Accents }
 import ./question
-import ./widgets { bold, muted, reverse_video }
+import ./widgets { bold, reverse_video }
 
 // In a smaller window the game still plays, but some of it is cut off.
 const needed_columns = 80
 const needed_rows = 22
-
-// The computer waits, so that the player sees what their own peg did.
-const reply_delay = 900ms
-const flash_time = 450ms
 
 // How long the peg keys are ignored once the computer's peg is on the screen.
 const time_to_see_reply = 150ms
@@ -149,7 +144,7 @@ pub fn show(edit app: App) {
     } else if app.is_menu_open {
       menu.show(edit app)
     } else {
-      game_screen(edit app)
+      board.show(edit app)
     }
   }))
 
@@ -164,62 +159,4 @@ fn follow_reply(edit app: App) {
     :just_drawn => if ui.after("reply seen", time_to_see_reply) { app.reply = :seen }
     :seen => {}
   }
-}
-
-fn game_screen(edit app: App) {
-  // The player is never left waiting for a reply that wasn't asked for.
-  claim if old app.sitting is some(before) and before.computer_to_play() is not none {
-    Sitting.undo called
-      or (before.can_swap_colors() and Sitting.swap_colors called)
-      or ui.after("reply", reply_delay) called
-  }
-
-  // That goes for an opening that a swap has just handed to the computer, too.
-  claim if app.sitting is some(now) and now.computer_to_play() is not none {
-    ui.after("reply", reply_delay) called
-  }
-
-  claim after ui.after(name, _) returned true { name != "reply" or App.play_for_computer called }
-
-  ignores_peg_keys = app.ignores_peg_keys()
-  edit sitting = app.sitting else panic("the menu stays open until there's a game")
-  ui.column(() => {
-    ui.row(gap: 3, () => {
-      board(sitting)
-      panel.show(sitting)
-    })
-
-    // Neither the panel nor the line of keys has room for this, so it takes the row between them.
-    ui.label(
-      if sitting.can_swap_colors() { "Press c to swap colors with the computer." } else { "" }
-    )
-    ui.label("arrows move  space peg  p preview  u undo  m menu and rules  q quit", style: muted)
-  })
-
-  if is_pressed_either(:left, 'h') { sitting.move_cursor(-1, 0) }
-  if is_pressed_either(:down, 'j') { sitting.move_cursor(0, 1) }
-  if is_pressed_either(:up, 'k') { sitting.move_cursor(0, -1) }
-  if is_pressed_either(:right, 'l') { sitting.move_cursor(1, 0) }
-  if not ignores_peg_keys and is_pressed_either(:enter, ' ') { sitting.press_peg() }
-  if is_backspace_pressed() or is_typed('u') { sitting.undo() }
-  if is_typed('c') { sitting.swap_colors() }
-  if is_typed('n') { sitting.start_second_game() }
-  if is_typed('p') { sitting.is_previewing = not sitting.is_previewing }
-  if ui.after("flash {sitting.contest.game.pegs_played}", flash_time) { sitting.swung.clear() }
-  if sitting.computer_to_play() is not none and ui.after("reply", reply_delay) {
-    app.play_for_computer()
-  }
-
-  if is_escape_pressed() or is_typed('m') { app.is_menu_open = true }
-  if is_typed('q') { question.ask_or_do(edit app, :quit) }
-}
-
-fn board(sitting: Sitting) {
-  game = sitting.contest.game
-  shown = if sitting.is_previewing { sitting.prospect()?.game else game } else { game }
-  cursor = if game.is_over() { none } else { some(sitting.cursor) }
-  accents = Accents { cursor, last_peg: game.last_peg, flashing: sitting.swung }
-  ui.canvas(width: :fixed(picture.width), height: :fixed(picture.height), (edit frame) => {
-    picture.draw(edit frame, shown.film, accents)
-  })
 }

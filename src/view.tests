@@ -1,12 +1,13 @@
 // A Session runs the view with no terminal.
 import random
 import extra/tui { Frame }
+import ./board { flash_time, reply_delay }
 import ./computer { choose }
 import ./film { Color }
 import ./game { Game }
 import ./grid { Square }
 import ./model { Key, Model, replay }
-import ./picture { look_of }
+import ./picture { Accents, look_of }
 import ./samples { game_a, game_b, game_c }
 
 type Terminal { app: App = App.new(1), session: ui.Session = ui.Session.new((80, 24)) }
@@ -322,13 +323,13 @@ fn bright_squares(frame: Frame) -> List<Square> {
 
 // Compares all that's below the title. The picture has tests of its own.
 fn expect_board_and_panel(screen: Str, model: Model) {
-  var board = Frame.new((picture.width, picture.height))
+  var drawn = Frame.new((picture.width, picture.height))
   accents = Accents { cursor: model.shown_cursor(), last_peg: model.squares.last() }
-  picture.draw(edit board, model.shown_film(), accents)
+  picture.draw(edit drawn, model.shown_film(), accents)
 
   var panel = ""
   lines = screen.lines()
-  for row, expected in board.text().lines() {
+  for row, expected in drawn.text().lines() {
     cells = lines[3 + row].char_list().map(cell => "{cell}")
     expect cells.first_items(2 + picture.width).join("").trim_end() == "  {expected}".trim_end()
     panel.add(cells.last_items(max(cells.size - 2 - picture.width, 0)).join("") + " ")
