@@ -1,6 +1,7 @@
 // The state of the interface, and what the player can do to it.
 import random
 import ./computer { Level, is_best_move }
+import ./computer_turn { PegLock }
 import ./contest { Contest, Player, adds_peg, continues, opens_second_game }
 import ./film { Color }
 import ./game { Refusal }
@@ -80,16 +81,13 @@ pub spec fn is_under_way(sitting: Sitting?) -> Bool {
 // The two ways to leave a sitting for good. A start has no level if it's between friends.
 pub type Request = quit | start(Level?)
 
-// How far the computer's last peg has got on its way to the player's eyes.
-pub type Reply = undrawn | just_drawn | seen
-
 pub type App {
   // The menu leaves a game or a match as it is until another is started.
   pub sitting: Sitting? = none,
   pub is_menu_open: Bool = true,
   // What the player is being asked to confirm, in front of the menu or the board.
   pub question: Request? = none,
-  pub reply: Reply = :seen,
+  pub peg_lock: PegLock = :unlocked,
   // The color that the player will start with against the computer.
   pub chosen_color: Color = :red,
   pub is_match_chosen: Bool = false,
@@ -132,7 +130,6 @@ pub fn App.play_for_computer(edit self) {
         and is_best_move(before.contest.game, square, seat.level.depth)
         and now.earlier == before.earlier
         and now.computer == before.computer
-        and @reply is :undrawn
     } else {
       now == before
     }
@@ -145,12 +142,7 @@ pub fn App.play_for_computer(edit self) {
   level = sitting.computer_to_play() else return
   square = computer.choose(sitting.contest.game, level, edit @rng)
   sitting.play(square) catch refusal { panic("the computer's move was refused: {refusal}") }
-  @reply = :undrawn
 }
-
-// No key is read while the computer thinks, so one that arrives just after its peg may have been
-// pressed on its turn.
-pub fn App.ignores_peg_keys(self) -> Bool { @reply is not :seen and @sitting?.computer is not none }
 
 // Returns the computer's level if it's the computer's turn.
 pub fn Sitting.computer_to_play(self) -> Level? {

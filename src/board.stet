@@ -1,14 +1,13 @@
 // The screen on which a game is played, and what each key does there.
 import extra/term_ui as ui
 import ./app { App, Sitting }
+import ./computer_turn { PegLock, pause_time }
 import ./keys { is_backspace_pressed, is_escape_pressed, is_pressed_either, is_typed }
 import ./panel
 import ./picture { Accents }
 import ./question
 import ./widgets { muted }
 
-// The computer waits, so that the player sees what their own peg did.
-pub const reply_delay = 900ms
 pub const flash_time = 450ms
 
 pub fn show(edit app: App) {
@@ -16,25 +15,26 @@ pub fn show(edit app: App) {
   claim if old app.sitting is some(before) and before.computer_to_play() is not none {
     Sitting.undo called
       or (before.can_swap_colors() and Sitting.swap_colors called)
-      or ui.after("reply", reply_delay) called
+      or ui.after("pause", pause_time) called
   }
 
   // That goes for an opening that a swap has just handed to the computer, too.
   claim if app.sitting is some(now) and now.computer_to_play() is not none {
-    ui.after("reply", reply_delay) called
+    ui.after("pause", pause_time) called
   }
 
-  claim after ui.after(name, _) returned true { name != "reply" or App.play_for_computer called }
+  claim after ui.after(name, _) returned true { name != "pause" or App.play_for_computer called }
 
-  ignores_peg_keys = app.ignores_peg_keys()
   edit sitting = app.sitting else panic("the menu stays open until there's a game")
   draw(sitting)
-  handle_playing_keys(edit sitting, ignores_peg_keys)
-  end_flash_when_due(edit sitting)
-  if sitting.computer_to_play() is not none and ui.after("reply", reply_delay) {
-    app.play_for_computer()
-  }
 
+  // The claims here and in view.stet are about one run of the view, in which any of these might
+  // act. So the playing keys come before the timers: one that gives the computer the turn starts
+  // its pause in the same run. The leaving keys come last: nothing happens to a game after it's
+  // been quit.
+  handle_playing_keys(edit sitting, app.peg_lock)
+  end_flash_when_due(edit sitting)
+  computer_turn.play_when_due(edit app)
   handle_leaving_keys(edit app)
 }
 
@@ -63,12 +63,12 @@ fn draw_picture(sitting: Sitting) {
   })
 }
 
-fn handle_playing_keys(edit sitting: Sitting, ignores_peg_keys: Bool) {
+fn handle_playing_keys(edit sitting: Sitting, peg_lock: PegLock) {
   if is_pressed_either(:left, 'h') { sitting.move_cursor(-1, 0) }
   if is_pressed_either(:down, 'j') { sitting.move_cursor(0, 1) }
   if is_pressed_either(:up, 'k') { sitting.move_cursor(0, -1) }
   if is_pressed_either(:right, 'l') { sitting.move_cursor(1, 0) }
-  if not ignores_peg_keys and is_pressed_either(:enter, ' ') { sitting.press_peg() }
+  if not peg_lock.applies_to(sitting) and is_pressed_either(:enter, ' ') { sitting.press_peg() }
   if is_backspace_pressed() or is_typed('u') { sitting.undo() }
   if is_typed('c') { sitting.swap_colors() }
   if is_typed('n') { sitting.start_second_game() }
@@ -80,6 +80,8 @@ fn handle_leaving_keys(edit app: App) {
   if is_typed('q') { question.ask_or_do(edit app, :quit) }
 }
 
+// A new name is a new timer. So with the count of pegs in it, each peg gets a whole flash, even if
+// the one before is still flashing.
 fn end_flash_when_due(edit sitting: Sitting) {
   if ui.after("flash {sitting.contest.game.pegs_played}", flash_time) { sitting.swung.clear() }
 }

@@ -4,6 +4,7 @@ import extra/term_ui as ui
 import extra/tui
 import ./app { App, Request, Sitting, is_same_contest, is_under_way }
 import ./board
+import ./computer_turn { lock_time }
 import ./menu
 import ./question
 import ./widgets { bold, reverse_video }
@@ -11,9 +12,6 @@ import ./widgets { bold, reverse_video }
 // In a smaller window the game still plays, but some of it is cut off.
 const needed_columns = 80
 const needed_rows = 22
-
-// How long the peg keys are ignored once the computer's peg is on the screen.
-const time_to_see_reply = 150ms
 
 spec fn is_peg_key(key: tui.Key, mods: tui.Mods) -> Bool {
   (key, mods) is (:enter | :char(' '), :plain)
@@ -84,7 +82,7 @@ pub fn show(edit app: App) {
   // On the board, only the keys for a peg, an undo, a swap or game 2 change the contest, or else
   // the computer's reply.
   claim if is_board_shown(old app) and not is_same_contest(app.sitting, old app.sitting) {
-    ui.after("reply", _) returned true or any ui.is_pressed(key, mods, _) returned true {
+    ui.after("pause", _) returned true or any ui.is_pressed(key, mods, _) returned true {
       is_peg_key(key, mods)
         or is_undo_key(key, mods)
         or is_swap_key(key, mods)
@@ -109,18 +107,19 @@ pub fn show(edit app: App) {
     last ui.is_pressed(key, mods, _) returned true and is_next_game_key(key, mods)
   }
 
-  claim before App.play_for_computer(_) { ui.after("reply", _) returned true }
+  claim before App.play_for_computer(_) { ui.after("pause", _) returned true }
   claim Sitting.press_peg.calls.size <= 1, Sitting.undo.calls.size <= 1
   claim Sitting.swap_colors.calls.size <= 1
 
-  // Against the computer, no peg is pressed until its last one has been seen, which takes a timer.
-  claim before Sitting.press_peg(sitting) { sitting.computer is none or old app.reply is :seen }
-  claim if old app.reply is not :seen and app.reply is :seen {
-    old app.reply is :just_drawn and ui.after("reply seen", time_to_see_reply) returned true
+  // The computer's peg locks the peg keys, and only a timer unlocks them. Until then, no peg is
+  // pressed against the computer.
+  claim App.play_for_computer never called or app.peg_lock is not :unlocked
+  claim if old app.peg_lock is not :unlocked and app.peg_lock is :unlocked {
+    old app.peg_lock is :until_seen and ui.after("lock", lock_time) returned true
   }
 
-  claim every App.play_for_computer(played) returned _ {
-    played.reply is not :undrawn or app.reply is not :seen
+  claim before Sitting.press_peg(sitting) {
+    sitting.computer is none or old app.peg_lock is :unlocked
   }
 
   // Without a peg, an undo, a swap, a reply or a new start, the contest stays as it is.
@@ -148,15 +147,5 @@ pub fn show(edit app: App) {
     }
   }))
 
-  follow_reply(edit app)
-}
-
-// A timer that's set along with the computer's peg counts from before it began to think. So the
-// first one only waits for the next frame, and the second counts from there.
-fn follow_reply(edit app: App) {
-  match app.reply {
-    :undrawn => if ui.after("reply drawn", 1ms) { app.reply = :just_drawn }
-    :just_drawn => if ui.after("reply seen", time_to_see_reply) { app.reply = :seen }
-    :seen => {}
-  }
+  app.peg_lock.release_when_due()
 }

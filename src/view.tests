@@ -1,8 +1,9 @@
 // A Session runs the view with no terminal.
 import random
 import extra/tui { Frame }
-import ./board { flash_time, reply_delay }
+import ./board { flash_time }
 import ./computer { choose }
+import ./computer_turn { pause_time }
 import ./film { Color }
 import ./game { Game }
 import ./grid { Square }
@@ -29,7 +30,7 @@ fn Terminal.wait(edit self, time: Duration) -> Text {
 
 // Lets the time run out for which peg keys are ignored after the computer's peg.
 fn Terminal.look_at_reply(edit self) {
-  for time in [1ms, time_to_see_reply] { _ = @wait(time) }
+  for time in [1ms, lock_time] { _ = @wait(time) }
 }
 
 fn Terminal.sitting(self) -> Sitting { @app.sitting else panic("no game has started") }
@@ -131,21 +132,21 @@ test "the computer replies after a pause, and the player can't move for it" {
   var terminal = started(key)
   expect shows(terminal.send(" h "), ["Blue ({level} computer) to play."])
   expect terminal.game().pegs_played == 1
-  expect shows(terminal.wait(reply_delay), ["Red (you) to play."])
+  expect shows(terminal.wait(pause_time), ["Red (you) to play."])
   _ = terminal.wait(1m)
   expect terminal.game().pegs_played == 2
 }
 
 test "the computer opens if the player chooses blue" {
   var terminal = started("c1")
-  expect shows(terminal.wait(reply_delay), ["+ Red 63", "Blue (you) to play."])
+  expect shows(terminal.wait(pause_time), ["+ Red 63", "Blue (you) to play."])
 }
 
 test "the computer doesn't open the same way in each game of a run" {
   var terminal = started("c"), openings = Set<Square?>()
   for _ in 0..5 {
     _ = terminal.send("1")
-    _ = terminal.wait(reply_delay)
+    _ = terminal.wait(pause_time)
     openings.add(terminal.game().last_peg)
     _ = terminal.send("m")
   }
@@ -157,7 +158,7 @@ test "the menu pauses a game, which lasts until another is started" {
   var terminal = started("1 m")
   expect shows(terminal.wait(1m), ["Back to the game"])
   expect shows(terminal.send("b"), ["+ Red 63", "computer) to play."])
-  expect shows(terminal.wait(reply_delay), ["Red (you) to play."])
+  expect shows(terminal.wait(pause_time), ["Red (you) to play."])
   expect shows(terminal.send("mfy"), ["Neutral 63", "Red to play."])
 }
 
@@ -165,7 +166,7 @@ test "a game against the computer runs to its end" {
   var terminal = started(each("2", "c2"))
   for square in 0..20 {
     _ = terminal.send(keys_for([square * 3]))
-    _ = terminal.wait(reply_delay)
+    _ = terminal.wait(pause_time)
     terminal.look_at_reply()
   }
 
@@ -181,11 +182,11 @@ test "undo takes back one peg between friends, even the last, and skips refused 
 
 test "undo takes back the computer's reply too, but not its opening" {
   var terminal = started("c1")
-  _ = terminal.wait(reply_delay)
+  _ = terminal.wait(pause_time)
   terminal.look_at_reply()
   opening = terminal.game()
   _ = terminal.send(keys_for([if opening.last_peg == 0 { 1 } else { 0 }]))
-  _ = terminal.wait(each(0s, reply_delay))  // The reply may not have come yet.
+  _ = terminal.wait(each(0s, pause_time))  // The reply may not have come yet.
   expect terminal.game() != opening
   _ = terminal.send("uu")
   _ = terminal.wait(1m)
@@ -236,7 +237,7 @@ test "any keys can be pressed in a window of any size" (choices: List<u8>, colum
     events =
       terminal.session.active_events().filter(event => event is not :key(:char('q' | 'Q'), _))
     terminal.session.send_event(events[choice % events.size])
-    _ = terminal.wait(if choice % 3 == 0 { reply_delay } else { 0s })
+    _ = terminal.wait(if choice % 3 == 0 { pause_time } else { 0s })
   }
 }
 
@@ -272,7 +273,7 @@ fn Pair.move_to(edit self, square: Square) {
 // wait, the next key comes just as the reply appears.
 fn Pair.wait(edit self, is_hasty: Bool = false) {
   if @model.has_quit { return }
-  for time in [1ms, reply_delay - 1ms] { _ = @terminal.wait(time) }
+  for time in [1ms, pause_time - 1ms] { _ = @terminal.wait(time) }
   if not is_hasty { @terminal.look_at_reply() }
   @model.is_reply_new = is_hasty and @model.is_reply_due()
   if @model.is_on_board() { @model.is_flashing = false }
@@ -641,7 +642,7 @@ test "the computer opens game 2 after n, and undo returns to game 1 before or af
   expect pair.terminal.game() == replay(first)
 
   pair.press([:n])
-  _ = pair.terminal.wait(reply_delay - 1ms)
+  _ = pair.terminal.wait(pause_time - 1ms)
   pair.expect_shown(["Neutral 63", "Red (medium computer) to play."])
   if each(false, true) {
     expect shows(pair.terminal.wait(1ms), ["+ Red 63", "Blue (you) to play."])
@@ -654,9 +655,9 @@ test "the computer opens game 2 after n, and undo returns to game 1 before or af
 
 test "the computer opens game 2 even if n comes at the moment of its last peg in game 1" {
   var pair = under_way(:blue_computer, 19, 1, :first_game)
-  pair.terminal.session.advance(reply_delay)
+  pair.terminal.session.advance(pause_time)
   expect shows(pair.terminal.send("n"), ["game 2 of 2", "Neutral 63"])
-  expect shows(pair.terminal.wait(reply_delay), ["+ Red 63", "Blue (you) to play."])
+  expect shows(pair.terminal.wait(pause_time), ["+ Red 63", "Blue (you) to play."])
 }
 
 test "a player who was Blue opens game 2, and undo gives back their last peg of game 1" {
@@ -727,22 +728,22 @@ test "each key does what the model says as a game or match opens, before and aft
 test "a swap that makes the computer Red starts a whole pause, though an earlier one was running" {
   (opening, keys) = each(("1", "c"), ("c1", "cc"), ("1 ", "uc"))
   var terminal = started(opening)
-  _ = terminal.wait(reply_delay - 1ms)
+  _ = terminal.wait(pause_time - 1ms)
   _ = terminal.send(keys)
-  expect shows(terminal.wait(reply_delay - 1ms), ["Neutral 63", "Red (easy computer) to play."])
+  expect shows(terminal.wait(pause_time - 1ms), ["Neutral 63", "Red (easy computer) to play."])
   expect shows(terminal.wait(1ms), ["+ Red 63", "Blue (you) to play."])
 }
 
 test "a swap that comes at the moment of the computer's opening peg leaves the frame empty" {
   var terminal = started("c1")
-  terminal.session.advance(reply_delay)
+  terminal.session.advance(pause_time)
   _ = terminal.send("c")
   expect shows(terminal.wait(1h), ["Neutral 63", "Red (you) to play."])
 }
 
 test "a peg that arrives along with a swap flashes for the usual time" {
   var terminal = started("c1")
-  _ = terminal.wait(reply_delay)
+  _ = terminal.wait(pause_time)
   _ = terminal.wait(1ms)
   _ = terminal.wait(each(flash_time - 2ms, flash_time - 1ms))
   _ = terminal.send("c ")
@@ -820,7 +821,7 @@ test "a swap to Red clears the opening peg and a refusal, and keeps the cursor a
 
 test "a second swap before the computer's pause ends calls off its opening" {
   var pair = afresh([:one, :c])
-  _ = pair.terminal.wait(each(0s, reply_delay - 1ms))
+  _ = pair.terminal.wait(each(0s, pause_time - 1ms))
   pair.press([:c])
   expect shows(pair.terminal.wait(1h), ["Neutral 63", "Red (you) to play."])
 }
@@ -948,7 +949,7 @@ test "the computer waits during the question, and then takes a whole pause" {
   var terminal = started("1 q")
   _ = terminal.wait(3s)
   _ = terminal.send("n")
-  expect shows(terminal.wait(reply_delay - 1ms), ["Blue (easy computer) to play."])
+  expect shows(terminal.wait(pause_time - 1ms), ["Blue (easy computer) to play."])
   expect terminal.game().pegs_played == 1
   _ = terminal.wait(1ms)
   expect terminal.game().pegs_played == 2
@@ -956,7 +957,7 @@ test "the computer waits during the question, and then takes a whole pause" {
 
 test "Space does nothing while the computer thinks, though it's only read after the reply" {
   var terminal = started("3 l")
-  _ = terminal.wait(reply_delay)
+  _ = terminal.wait(pause_time)
   terminal.session.advance(100ms)
   expect shows(terminal.send(" "), ["Red (you) to play."])
   _ = terminal.wait(1h)
