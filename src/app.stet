@@ -96,14 +96,6 @@ pub type App {
 
 pub fn App.new(seed: u64) -> App { App { rng: random.new(seed) } }
 
-pub fn App.has_something_to_lose(self) -> Bool {
-  claim result == is_under_way(@sitting)
-
-  sitting = @sitting else return false
-  has_result = sitting.contest.game.is_over() and not sitting.contest.is_between_games()
-  not sitting.earlier.is_empty() and not has_result
-}
-
 // Starts a game or a match against the computer, or between two people if there's no level.
 pub fn App.start(edit self, level: Level?) {
   claim @sitting is some(sitting)
@@ -142,6 +134,13 @@ pub fn App.play_for_computer(edit self) {
   level = sitting.computer_to_play() else return
   square = computer.choose(sitting.contest.game, level, edit @rng)
   sitting.play(square) catch refusal { panic("the computer's move was refused: {refusal}") }
+}
+
+pub fn Sitting.is_under_way(self) -> Bool {
+  claim result == is_under_way(self)
+
+  has_result = @contest.game.is_over() and not @contest.is_between_games()
+  not @earlier.is_empty() and not has_result
 }
 
 // Returns the computer's level if it's the computer's turn.

@@ -16,7 +16,11 @@ pub fn ask_or_do(edit app: App, request: Request) {
     identical(app.sitting, old app.sitting)
   }
 
-  if app.has_something_to_lose() { app.question = request } else { carry_out(edit app, request) }
+  if app.sitting is some(sitting) and sitting.is_under_way() {
+    app.question = request
+  } else {
+    carry_out(edit app, request)
+  }
 }
 
 // Takes the place of the menu or the board, which comes back if the player declines.
