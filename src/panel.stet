@@ -2,6 +2,7 @@
 import extra/term_ui as ui
 import extra/tui { Style }
 import ./app { Sitting }
+import ./computer { Level }
 import ./contest { MatchResult, Player }
 import ./film { Color }
 import ./game { Game }
@@ -43,8 +44,7 @@ fn totals(sitting: Sitting) {
   ui.column(() => {
     ui.label("Match, game {contest.game_number()} of 2  Color  Total", style: muted)
     for player in Player.all {
-      var name = short_name(sitting, player)
-      if sitting.computer is some(seat) and seat.player == player { name += " ({seat.level})" }
+      name = role_of(sitting, player).name_with_level()
       color = contest.color_of(player)
       total = "{contest.total(player)}".pad_start(7)
       ui.label("{name.pad_end(20)}{look_of(color).name.pad_end(5)}{total}", style: ink(color))
@@ -118,12 +118,7 @@ fn match_result(sitting: Sitting, ending: MatchResult) {
   contest = sitting.contest
   match ending {
     :won(player) => {
-      who_wins = match sitting.computer {
-        none => "Player {player.number} wins"
-        some(seat) if seat.player == player => "The {seat.level} computer wins"
-        some(_) => "You win"
-      }
-
+      who_wins = role_of(sitting, player).wins()
       score = "{contest.total(player)} to {contest.total(player.rival())}"
       ui.text("{who_wins} the match, {score}!", style: ink(contest.color_of(player)))
     }
@@ -164,7 +159,7 @@ fn forecast(sitting: Sitting) {
       if has_totals {
         player = next.player_with(color)
         total = "{next.total(player)}".pad_start(4)
-        line = "{line.pad_end(20)}{short_name(sitting, player).pad_end(8)}{total}"
+        line = "{line.pad_end(20)}{role_of(sitting, player).short_name().pad_end(8)}{total}"
       }
 
       ui.label(line, style: Style { color: :numbered(look_of(color).ink) })
@@ -172,17 +167,41 @@ fn forecast(sitting: Sitting) {
   })
 }
 
-fn short_name(sitting: Sitting, player: Player) -> Text {
-  seat = sitting.computer else return "Player {player.number}"
-  if seat.player == player { "Computer" } else { "You" }
+// Who a player is, and what each part of the panel calls them.
+type Role = you | computer(Level) | friend(Int)
+
+fn role_of(sitting: Sitting, player: Player) -> Role {
+  seat = sitting.computer else return :friend(player.number)
+  if seat.player == player { :computer(seat.level) } else { :you }
 }
 
+table Role.short_name(self) -> Text {
+  :you            => "You"
+  :computer(_)    => "Computer"
+  :friend(number) => "Player {number}"
+}
+
+table Role.name_with_level(self) -> Text {
+  :computer(level)   => "{@short_name()} ({level})"
+  :you or :friend(_) => @short_name()
+}
+
+// Friends only need numbers in a match, where their colors change.
+table Role.after_color(self, is_match: Bool) -> Text {
+  :you             | _     => " (you)"
+  :computer(level) | _     => " ({level} computer)"
+  :friend(_)       | true  => " ({@short_name()})"
+  :friend(_)       | false => ""
+}
+
+table Role.wins(self) -> Text {
+  :you             => "You win"
+  :computer(level) => "The {level} computer wins"
+  :friend(_)       => "{@short_name()} wins"
+}
+
+// Names a color and who has it, as in "Red (you)".
 fn player_name(sitting: Sitting, color: Color) -> Text {
-  name = look_of(color).name
-  player = sitting.contest.player_with(color)
-  match sitting.computer {
-    none => if sitting.contest.is_match { "{name} (Player {player.number})" } else { name }
-    some(seat) if seat.player == player => "{name} ({seat.level} computer)"
-    some(_) => "{name} (you)"
-  }
+  role = role_of(sitting, sitting.contest.player_with(color))
+  "{look_of(color).name}{role.after_color(sitting.contest.is_match)}"
 }
