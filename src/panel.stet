@@ -3,39 +3,33 @@ import extra/term_ui as ui
 import extra/tui { Style }
 import ./app { Sitting }
 import ./computer { Level }
-import ./contest { MatchResult, Player }
+import ./contest { Contest, MatchResult, Player }
 import ./film { Color }
-import ./game { Game }
+import ./game { Game, Outcome }
 import ./grid
 import ./picture { look_of }
 import ./widgets { bold, muted, reverse_video }
 
-pub fn show(sitting: Sitting) {
-  if sitting.contest.is_match { match_panel(sitting) } else { single_game_panel(sitting) }
-}
-
-fn single_game_panel(sitting: Sitting) {
-  ui.column(width: :fill, gap: 1, padding: (0, 1), () => {
-    scores(sitting.contest.game)
-    status(sitting)
-    preview_notice(sitting)
-    forecast(sitting)
-  })
-}
-
-// A match has more to say in the same room, so it has fewer gaps. At its fullest, this takes every
+// A match has more to say in the same room, so it has fewer gaps. At its fullest, it takes every
 // row beside the board.
-fn match_panel(sitting: Sitting) {
-  ui.column(width: :fill, gap: 1, () => {
-    totals(sitting)
-    ui.column(() => scores(sitting.contest.game))
-    ui.column(() => {
-      if sitting.contest.game.is_over() { match_ending(sitting) } else { status(sitting) }
+pub fn show(sitting: Sitting) {
+  is_match = sitting.contest.is_match
+  ui.column(width: :fill, gap: 1, padding: (0, if is_match { 0 } else { 1 }), () => {
+    if is_match { totals(sitting) }
+    close_gaps_if(is_match, () => scores(sitting.contest.game))
+    close_gaps_if(is_match, () => {
+      status(sitting)
       preview_notice(sitting)
     })
 
     forecast(sitting)
   })
+}
+
+// This adds a column only where it has to. A small window cuts off each column separately, so even
+// one that kept the gaps would change what's left on the screen.
+fn close_gaps_if(is_needed: Bool, parts: fn()) {
+  if is_needed { ui.column(() => parts()) } else { parts() }
 }
 
 // Each player keeps their row for the whole match, so a total doesn't move when the colors swap.
@@ -75,43 +69,44 @@ fn ink(color: Color) -> Style { Style { color: :numbered(look_of(color).ink), bo
 
 fn status(sitting: Sitting) {
   game = sitting.contest.game
-  match game.outcome() {
-    some(:won(color)) => {
-      ui.text("{player_name(sitting, color)} wins, {tally(game, color)}!", style: ink(color))
-    }
-    some(:draw) => ui.text("It's a draw, {game.film.score(:red)} squares each.", style: bold)
-    none => ui.text("{player_name(sitting, game.turn())} to play.", style: ink(game.turn()))
-  }
+  if game.outcome() is some(outcome) {
+    game_result(sitting, outcome)
 
-  if game.is_over() {
-    // With a gap between these, a result of two lines wouldn't fit above the preview's notice.
-    ui.column(() => {
-      ui.text("Press m for a new game.")
+    // With a gap between these, a result of two lines wouldn't fit above the preview's notice. In a
+    // match, `show` has closed the gaps already.
+    close_gaps_if(not sitting.contest.is_match, () => {
+      if sitting.contest.match_result() is some(ending) { match_result(sitting, ending) }
+      what_comes_next(sitting.contest)
       refusal(sitting)
     })
   } else {
+    ui.text("{player_name(sitting, game.turn())} to play.", style: ink(game.turn()))
     refusal(sitting)
   }
 }
 
-// Says how either game of a match ended, and what comes next.
-fn match_ending(sitting: Sitting) {
-  game = sitting.contest.game
-  number = sitting.contest.game_number()
-  if game.outcome() is some(:won(color)) {
-    ui.text("{look_of(color).name} won game {number}, {tally(game, color)}.")
-  } else {
-    ui.text("Game {number} was drawn, {game.film.score(:red)} squares each.")
+// In a match this is said quietly, since it's the totals that win.
+fn game_result(sitting: Sitting, outcome: Outcome) {
+  contest = sitting.contest
+  film = contest.game.film
+  match outcome {
+    :won(color) => {
+      tally = "{film.score(color)} squares to {film.score(color.rival())}"
+      if contest.is_match {
+        ui.text("{look_of(color).name} won game {contest.game_number()}, {tally}.")
+      } else {
+        ui.text("{player_name(sitting, color)} wins, {tally}!", style: ink(color))
+      }
+    }
+    :draw => {
+      tally = "{film.score(:red)} squares each"
+      if contest.is_match {
+        ui.text("Game {contest.game_number()} was drawn, {tally}.")
+      } else {
+        ui.text("It's a draw, {tally}.", style: bold)
+      }
+    }
   }
-
-  if sitting.contest.match_result() is some(ending) {
-    match_result(sitting, ending)
-    ui.text("Press m for a new game or match.")
-  } else {
-    ui.text("Press n to start game 2.", style: bold)
-  }
-
-  refusal(sitting)
 }
 
 fn match_result(sitting: Sitting, ending: MatchResult) {
@@ -126,8 +121,14 @@ fn match_result(sitting: Sitting, ending: MatchResult) {
   }
 }
 
-fn tally(game: Game, winner: Color) -> Text {
-  "{game.film.score(winner)} squares to {game.film.score(winner.rival())}"
+fn what_comes_next(contest: Contest) {
+  if contest.is_between_games() {
+    ui.text("Press n to start game 2.", style: bold)
+  } else if contest.is_match {
+    ui.text("Press m for a new game or match.")
+  } else {
+    ui.text("Press m for a new game.")
+  }
 }
 
 fn refusal(sitting: Sitting) {
