@@ -9,7 +9,9 @@ import ./game { Game }
 import ./grid { Square }
 import ./model { Key, Model, replay }
 import ./picture { Accents, look_of }
-import ./samples { game_a, game_b, game_c }
+import ./samples {
+  blue_36_to_18, blue_53_to_10, mirrored_draw, red_35_to_28, red_36_to_18, red_41_to_15, row_by_row,
+}
 
 type Terminal { app: App = App.new(1), session: ui.Session = ui.Session.new((80, 24)) }
 
@@ -86,15 +88,13 @@ test "a square that's taken is refused, until the cursor moves on" {
 }
 
 // Returns the keys that press pegs in these squares, one after another.
-fn keys_for(squares: [Int]) -> Text {
+fn keys_for(squares: [Square]) -> Text {
   squares.map(at => "hhhhhhhhkkkkkk{"l".repeat(at % 9)}{"j".repeat(at / 9)} ").join("")
 }
 
-const red_win: List<Int> = [27, 0, 28, 1, 29, 2, 30, 3, 31, 4, 32, 5, 33, 6, 34, 7, 35, 8, 40, 13]
-
 test "the result is announced after the twentieth peg" {
   var terminal = started("f")
-  expect shows(terminal.send(keys_for(red_win)), [
+  expect shows(terminal.send(keys_for(red_36_to_18)), [
     "Red wins, 36 squares to 18!",
     "Neutral 9",
     "a new game",
@@ -104,8 +104,7 @@ test "the result is announced after the twentieth peg" {
 
 test "the tally puts the winner's squares first when blue wins too" {
   var terminal = started("f")
-  colors_swapped = List.filled_by(20, peg => red_win[peg ^ 1])
-  expect shows(terminal.send(keys_for(colors_swapped)), [
+  expect shows(terminal.send(keys_for(blue_36_to_18)), [
     "Blue wins, 36 squares to 18!",
     "+ Red 18",
     "~ Blue 36",
@@ -114,10 +113,7 @@ test "the tally puts the winner's squares first when blue wins too" {
 
 test "a draw is announced" {
   var terminal = started("f")
-  mirrored = List.filled_by(20, peg => if peg % 2 == 0 { peg / 2 } else { 62 - peg / 2 })
-
-  // The shortest films run straight across, so each color holds the two rows that it has pegs in.
-  expect shows(terminal.send(keys_for(mirrored)), ["It's a draw, 18 squares each."])
+  expect shows(terminal.send(keys_for(mirrored_draw)), ["It's a draw, 18 squares each."])
 }
 
 test "the menu explains the game, and there's no game to go back to yet" {
@@ -177,7 +173,7 @@ test "undo takes back one peg between friends, even the last, and skips refused 
   var terminal = started("f")
   expect shows(terminal.send(" h  u"), ["+ Red 63", "Blue to play."])
   expect shows(terminal.send("uuu"), ["Neutral 63", "Red to play."])
-  expect shows(terminal.send(keys_for(red_win) + "u"), ["Blue to play."])
+  expect shows(terminal.send(keys_for(red_36_to_18) + "u"), ["Blue to play."])
 }
 
 test "undo takes back the computer's reply too, but not its opening" {
@@ -575,7 +571,7 @@ test "the menu explains a match, and opens with a single game chosen" {
 
 test "the greater total wins a match, though each player won a game" {
   var pair = afresh([:t, :f])
-  pair.play(game_a)
+  pair.play(red_35_to_28)
   pair.press([:space])
   pair.expect_shown(
     [
@@ -590,7 +586,7 @@ test "the greater total wins a match, though each player won a game" {
 
   pair.press([:n])
   pair.expect_shown(["Player 1 Blue 35", "Player 2 Red 28", "Red (Player 2) to play."])
-  pair.play(game_b[..19])
+  pair.play(red_41_to_15[..19])
   pair.move_to(samples.square("c5"))
   pair.expect_shown(["Player 1 Blue 49", "Player 2 Red 70", "Player 1 50", "Player 2 69"])
   pair.press([:space])
@@ -598,17 +594,17 @@ test "the greater total wins a match, though each player won a game" {
 }
 
 test "equal totals draw a match, and undo takes back its result" {
-  var pair = second_game_after(game_a)
-  pair.play(game_a)
+  var pair = second_game_after(red_35_to_28)
+  pair.play(red_35_to_28)
   pair.press([:n])
   pair.expect_shown(["The match is a draw, 63 each."])
   pair.press([:u])
-  expect pair.terminal.game() == replay(game_a[..19])
+  expect pair.terminal.game() == replay(red_35_to_28[..19])
   pair.expect_shown(["game 2 of 2", "Blue (Player 1) to play."], but_not: ["draw", "wins"])
 }
 
 test "a total of three digits shows whole, along with a preview's notice and a refusal" {
-  var pair = second_game_after(game_c)
+  var pair = second_game_after(blue_53_to_10)
   pair.press([:space, :p, :space])
   pair.expect_shown([
     "Player 1 Blue 10",
@@ -621,16 +617,16 @@ test "a total of three digits shows whole, along with a preview's notice and a r
 }
 
 test "undo returns to game 1, which counts as it's finished this time" {
-  var pair = second_game_after(game_a)
+  var pair = second_game_after(red_35_to_28)
   pair.press([:space, :u])
   pair.expect_shown(["game 2 of 2", "Neutral 63"])
   pair.press([:u, :n])
-  expect pair.terminal.game() == replay(game_a[..19])
+  expect pair.terminal.game() == replay(red_35_to_28[..19])
   pair.expect_shown(["game 1 of 2", "Blue (Player 2) to play."])
   pair.play([samples.square("c5")])
   pair.expect_shown(["Red won game 1, 34 squares to 29."])
   pair.press([:n])
-  pair.play(game_a)
+  pair.play(red_35_to_28)
   pair.expect_shown(["Player 2 wins the match, 64 to 62!"])
 }
 
@@ -681,7 +677,7 @@ test "the menu keeps a match, and its choices apply only to what's started next"
   pair.expect_shown(["game 2 of 2", "You Blue"])
 
   pair.press([:m, :f, :y])
-  pair.play(game_a)
+  pair.play(red_35_to_28)
   pair.press([:n])
   pair.expect_shown(["Red wins, 35 squares to 28!"], but_not: ["Total", "Match", "match", "Player"])
 }
@@ -697,9 +693,8 @@ test "the smallest window has room for each ending of a match, a refusal and the
 }
 
 test "a drawn game is announced in a match" {
-  mirrored = List.filled_by(20, peg => Square(if peg % 2 == 0 { peg / 2 } else { 62 - peg / 2 }))
-  var pair = second_game_after(game_a)
-  pair.play(mirrored)
+  var pair = second_game_after(red_35_to_28)
+  pair.play(mirrored_draw)
   pair.expect_shown(["Game 2 was drawn, 18 squares each.", "Player 1 wins the match, 53 to 46!"])
 }
 
@@ -921,9 +916,8 @@ test "y starts what was asked for, and the computer's peg alone doesn't put it u
 }
 
 test "a match is under way between its games and as game 2 starts, until it has a result" {
-  twenty_pegs = List.filled_by(20, peg => Square(peg))
   var pair = afresh([:t, :f])
-  pair.play(twenty_pegs)
+  pair.play(row_by_row)
   pair.press([:q])
   pair.expect_shown(["This match will be lost."])
   pair.press([:n])
@@ -931,7 +925,7 @@ test "a match is under way between its games and as game 2 starts, until it has 
   pair.press([:n, :q])
   pair.expect_shown(["This match will be lost."])
   pair.press([:n])
-  pair.play(twenty_pegs)
+  pair.play(row_by_row)
   pair.expect_shown(["The match is a draw"])
   pair.press([:q])
   expect pair.terminal.session.has_quit()
@@ -1059,9 +1053,8 @@ test "the question names what would be lost, and declining keeps the menu's choi
 }
 
 test "a match is under way again when its result is taken back, until it's finished again" {
-  twenty_pegs = List.filled_by(20, peg => Square(peg))
-  var pair = second_game_after(twenty_pegs)
-  pair.play(twenty_pegs)
+  var pair = second_game_after(row_by_row)
+  pair.play(row_by_row)
   pair.expect_shown(["Blue won game 2, 53 squares to 10.", "The match is a draw, 63 each."])
   pair.press([:u, :q])
   pair.expect_shown(["This match will be lost."])
