@@ -107,13 +107,18 @@ fn expect_matches_model(film: Film) {
   }
 }
 
-test "any pegs in any order settle as the model says" (pegs: List<(Square, Color)>) {
+// Makes a film from generated pegs, leaving out any whose square is taken.
+pub fn film_of(pegs: [(Square, Color)]) -> Film {
   var film = Film.new()
   for (square, color) in pegs {
     if film.pegs[square] is none { film.press(square, color) }
   }
 
-  expect_matches_model(film)
+  film
+}
+
+test "any pegs in any order settle as the model says" (pegs: List<(Square, Color)>) {
+  expect_matches_model(film_of(pegs))
 }
 
 test "a full checkerboard has film on every edge" {

@@ -1,9 +1,17 @@
 import colors { ColorSupport }
+import ./film { film_of }
 
-fn painted(film: Film, accents: Accents = Accents {}) -> Text {
+pub fn frame_of(film: Film, accents: Accents = Accents {}) -> Frame {
   var frame = Frame.new((width, height))
   draw(edit frame, film, accents)
-  frame.text()
+  frame
+}
+
+fn painted(film: Film, accents: Accents = Accents {}) -> Text { frame_of(film, accents).text() }
+
+// Returns the style of each cell, row by row.
+pub fn styles_of(frame: Frame) -> List<List<Style>> {
+  frame.runs().map(row => row.flat_map(run => List.filled(run.text.char_count(), run.style)))
 }
 
 fn film_with(red: [Square], blue: [Square]) -> Film {
@@ -33,15 +41,6 @@ test "film is solid between rivals, and dashed beside neutral squares" {
     7 ║ ●   +   + ╎ ·   ·   · ╎ ~   ~   ~ ║
       ╚═══════════════════════════════════╝
     """
-}
-
-fn film_of(pegs: [(Square, Color)]) -> Film {
-  var film = Film.new()
-  for (square, color) in pegs {
-    if film.pegs[square] is none { film.press(square, color) }
-  }
-
-  film
 }
 
 fn cells_of(picture: Str) -> List<List<Char>> { picture.lines().map(line => line.char_list()) }
@@ -143,10 +142,7 @@ test "the cursor and the last peg are marked in their own squares, and the curso
 
 test "each square has its holder's colors" (pegs: List<(Square, Color)>) {
   film = film_of(pegs)
-  var frame = Frame.new((width, height))
-  draw(edit frame, film, Accents {})
-  styles =
-    frame.runs().map(row => row.flat_map(run => List.filled(run.text.char_count(), run.style)))
+  styles = styles_of(frame_of(film))
   for square, holder in film.holders {
     (x, y) = place_of(square)
     expect styles[y][x].color == :numbered(look_of(holder).ink)
@@ -155,8 +151,7 @@ test "each square has its holder's colors" (pegs: List<(Square, Color)>) {
 }
 
 test "a flashing square is brighter than the rest of its region" {
-  var frame = Frame.new((width, height))
-  draw(edit frame, film_with([0], []), Accents { flashing: [1] })
+  frame = frame_of(film_with([0], []), Accents { flashing: [1] })
   bright = frame.runs()[2].filter(run => run.style.background == :numbered(look_of(:red).flash))
   expect bright.map(run => run.text).join("") == " + "
 }
@@ -185,12 +180,9 @@ test "nothing on a board covers the walls or the labels" (
 
 // Returns the style of each cell, as a terminal with these colors is told to show it.
 fn styles_shown(film: Film, accents: Accents, palette: ColorSupport) -> List<List<Style>> {
-  var frame = Frame.new((width, height))
-  draw(edit frame, film, accents)
   var display = tui.Display.new(tui.Modes { palette }), terminal = tui.Pane.new(width, height, 0)
-  _ = terminal.push(display.draw(frame))
-  rows = terminal.frame(0).runs()
-  rows.map(row => row.flat_map(run => List.filled(run.text.char_count(), run.style)))
+  _ = terminal.push(display.draw(frame_of(film, accents)))
+  styles_of(terminal.frame(0))
 }
 
 test "with 16 colors, a square that Red wins flashes" {

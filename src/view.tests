@@ -8,7 +8,7 @@ import ./film { Color }
 import ./game { Game }
 import ./grid { Square }
 import ./model { Key, Model, replay }
-import ./picture { Accents, look_of }
+import ./picture { Accents, frame_of, look_of, styles_of }
 import ./samples {
   blue_36_to_18, blue_53_to_10, mirrored_draw, red_35_to_28, red_36_to_18, red_41_to_15, row_by_row,
 }
@@ -308,21 +308,17 @@ fn Pair.expect_alike(edit self) {
 fn bright_squares(frame: Frame) -> List<Square> {
   holders: List<Color?> = [:red, :blue, none]
   bright = holders.map(holder => tui.Color.numbered(look_of(holder).flash))
-  backgrounds = frame.runs().map(row => {
-    row.flat_map(run => List.filled(run.text.char_count(), run.style.background))
-  })
-
+  styles = styles_of(frame)
   List.filled_by(63, square => Square(square)).filter(square => {
     (x, y) = picture.middle_of(square)
-    bright.has(backgrounds[3 + y][2 + x])
+    bright.has(styles[3 + y][2 + x].background)
   })
 }
 
 // Compares all that's below the title. The picture has tests of its own.
 fn expect_board_and_panel(screen: Str, model: Model) {
-  var drawn = Frame.new((picture.width, picture.height))
   accents = Accents { cursor: model.shown_cursor(), last_peg: model.squares.last() }
-  picture.draw(edit drawn, model.shown_film(), accents)
+  drawn = frame_of(model.shown_film(), accents)
 
   var panel = ""
   lines = screen.lines()
