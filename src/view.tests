@@ -1,57 +1,15 @@
-// A Session runs the view with no terminal.
 import random
-import extra/tui { Frame }
 import ./board { flash_time }
 import ./computer { choose }
 import ./computer_turn { pause_time }
-import ./film { Color }
-import ./game { Game }
 import ./grid { Square }
-import ./model { Key, Model, replay }
-import ./picture { Accents, frame_of, look_of, styles_of }
+import ./harness {
+  Opponent, Stage, Terminal, afresh, after_random_pegs, keys_for, second_game_after, shows,
+  single_spaced, started,
+}
+import ./model { Key, replay }
 import ./samples {
   blue_36_to_18, blue_53_to_10, mirrored_draw, red_35_to_28, red_36_to_18, red_41_to_15, row_by_row,
-}
-
-type Terminal { app: App = App.new(1), session: ui.Session = ui.Session.new((80, 24)) }
-
-fn Terminal.frame(edit self) -> Frame {
-  @session.render((edit provider) => with ui.View = edit provider { show(edit @app) })
-}
-
-// Types these keys, and returns the text on the screen.
-fn Terminal.send(edit self, keys: Str) -> Text {
-  @session.send_keys(keys)
-  @frame().text()
-}
-
-fn Terminal.wait(edit self, time: Duration) -> Text {
-  @session.advance(time)
-  @send("")
-}
-
-// Lets the time run out for which peg keys are ignored after the computer's peg.
-fn Terminal.look_at_reply(edit self) {
-  for time in [1ms, lock_time] { _ = @wait(time) }
-}
-
-fn Terminal.sitting(self) -> Sitting { @app.sitting else panic("no game has started") }
-
-fn Terminal.game(self) -> Game { @sitting().contest.game }
-
-// Returns a terminal on which these keys have been typed at the menu.
-fn started(keys: Str) -> Terminal {
-  var terminal = Terminal {}
-  _ = terminal.send(keys)
-  terminal
-}
-
-fn single_spaced(text: Str) -> Text { text.words().list().join(" ") }
-
-// Returns whether the screen has each of these phrases, however they're spaced.
-fn shows(screen: Str, phrases: [Str]) -> Bool {
-  words = single_spaced(screen)
-  phrases.all(phrase => words.contains(phrase))
 }
 
 fn cursor_after(keys: Str) -> Text {
@@ -85,11 +43,6 @@ test "a square that's taken is refused, until the cursor moves on" {
   var terminal = started("f")
   expect shows(terminal.send("  "), ["There's already a peg at e4.", "Blue to play."])
   expect not terminal.send("h").contains("already")
-}
-
-// Returns the keys that press pegs in these squares, one after another.
-fn keys_for(squares: [Square]) -> Text {
-  squares.map(at => "hhhhhhhhkkkkkk{"l".repeat(at % 9)}{"j".repeat(at / 9)} ").join("")
 }
 
 test "the result is announced after the twentieth peg" {
@@ -237,137 +190,6 @@ test "any keys can be pressed in a window of any size" (choices: List<u8>, colum
   }
 }
 
-// The real interface and the model, which are given the same keys and compared after each step.
-type Pair { terminal: Terminal, model: Model = Model {} }
-
-fn Pair.press(edit self, keys: [Key]) {
-  for key in keys {
-    @terminal.session.send_keys(key.typed)
-    @model.press(key)
-  }
-
-  @expect_alike()
-}
-
-// An Esc always counts. A key that arrives along with it doesn't, unless it's another Esc, since
-// the two look just like Alt and that key.
-fn Pair.press_right_after_escape(edit self, key: Key) {
-  @terminal.session.send_keys("{Key.escape.typed}{key.typed}")
-  @model.press(:escape)
-  if key is :escape { @model.press(key) }
-  @expect_alike()
-}
-
-fn Pair.move_to(edit self, square: Square) {
-  right = square % 9 - @model.column
-  down = square / 9 - @model.row
-  across = List.filled(right.abs(), if right > 0 { Key.l } else { Key.h })
-  @press(across + List.filled(down.abs(), if down > 0 { Key.j } else { Key.k }))
-}
-
-// The model says whether the computer has to reply, and leaves the square to it. After a hasty
-// wait, the next key comes just as the reply appears.
-fn Pair.wait(edit self, is_hasty: Bool = false) {
-  if @model.has_quit { return }
-  for time in [1ms, pause_time - 1ms] { _ = @terminal.wait(time) }
-  if not is_hasty { @terminal.look_at_reply() }
-  @model.is_reply_new = is_hasty and @model.is_reply_due()
-  if @model.is_on_board() { @model.is_flashing = false }
-  if @model.is_reply_due() {
-    @model.add_peg(@terminal.game().last_peg else panic("there was no reply"))
-  }
-
-  @expect_alike()
-}
-
-fn Pair.expect_alike(edit self) {
-  frame = @terminal.frame()
-  screen = frame.text()
-  expect @terminal.session.has_quit() == @model.has_quit
-  if @model.has_quit { return }
-  expect @terminal.app.is_menu_open == @model.is_menu_open
-  expect @terminal.app.chosen_color == @model.chosen_color
-  expect @terminal.app.is_match_chosen == @model.is_match_chosen
-  expect (@terminal.app.sitting is not none) == @model.has_game
-  if @model.asked_about is not none {
-    expect single_spaced(screen) == "The Soap Film Border {@model.question()}"
-  } else if @model.is_menu_open {
-    expect single_spaced(screen).ends_with(@model.menu_choices())
-  }
-
-  sitting = @terminal.app.sitting else return
-  expect sitting.contest.game == replay(@model.squares)
-  computer = sitting.computer.map(seat => (sitting.contest.color_of(seat.player), seat.level))
-  expect computer == @model.computer
-  expect sitting.cursor == @model.cursor() and sitting.is_previewing == @model.is_previewing
-  if not @model.is_on_board() { return }
-  expect_board_and_panel(screen, @model)
-  expect bright_squares(frame) == @model.flashing()
-}
-
-fn bright_squares(frame: Frame) -> List<Square> {
-  holders: List<Color?> = [:red, :blue, none]
-  bright = holders.map(holder => tui.Color.numbered(look_of(holder).flash))
-  styles = styles_of(frame)
-  List.filled_by(63, square => Square(square)).filter(square => {
-    (x, y) = picture.middle_of(square)
-    bright.has(styles[3 + y][2 + x].background)
-  })
-}
-
-// Compares all that's below the title. The picture has tests of its own.
-fn expect_board_and_panel(screen: Str, model: Model) {
-  accents = Accents { cursor: model.shown_cursor(), last_peg: model.squares.last() }
-  drawn = frame_of(model.shown_film(), accents)
-
-  var panel = ""
-  lines = screen.lines()
-  for row, expected in drawn.text().lines() {
-    cells = lines[3 + row].char_list().map(cell => "{cell}")
-    expect cells.first_items(2 + picture.width).join("").trim_end() == "  {expected}".trim_end()
-    panel.add(cells.last_items(max(cells.size - 2 - picture.width, 0)).join("") + " ")
-  }
-
-  expect single_spaced(panel) == single_spaced(model.panel())
-  expect single_spaced(lines[3 + picture.height..].join(" ")) == model.footer()
-}
-
-table Opponent  | keys: List<Key> {
-  friend        | [:f]
-  blue_computer | [:one]
-  red_computer  | [:c, :one]
-}
-
-type Stage = single_game | first_game | second_game
-
-// Returns a game in which this many pegs are in. The window is the smallest that's meant to show
-// everything.
-fn under_way(opponent: Opponent, pegs: Int, seed: u64, stage: Stage = :single_game) -> Pair {
-  terminal = Terminal { app: App.new(seed), session: ui.Session.new((80, 22)) }
-  var pair = Pair { terminal }, rng = random.new(seed)
-  if stage is not :single_game { pair.press([:t]) }
-  pair.press(opponent.keys)
-  if stage is :second_game {
-    pair.play_until(20, edit rng)
-    pair.press([:n])
-  }
-
-  pair.play_until(pegs, edit rng)
-  pair
-}
-
-// People press their pegs in random squares.
-fn Pair.play_until(edit self, pegs: Int, edit rng: random.Rng) {
-  while @model.squares.size < pegs {
-    if @model.is_reply_due() {
-      @wait()
-    } else {
-      @move_to(rng.below(63))
-      @press([:space])
-    }
-  }
-}
-
 // Pegs, undos, swaps and n have steps of their own, since single keys would seldom get far into a
 // game.
 type Step =
@@ -390,7 +212,7 @@ test "any keys and pauses, from any stage of a game or match, do what the model 
   steps: Steps,
 ) {
   set_time_limit(120s)
-  var pair = under_way(opponent, pegs, seed, stage)
+  var pair = after_random_pegs(opponent, pegs, seed, stage)
   for step in steps {
     if pair.model.has_quit { return }
     match step {
@@ -408,18 +230,8 @@ test "any keys and pauses, from any stage of a game or match, do what the model 
   }
 }
 
-// Presses each key in a copy of this pair, and waits.
-fn Pair.try_each_key(self) {
-  for key in Key.all {
-    terminal = Terminal { app: @terminal.app, session: ui.Session.new((80, 22)) }
-    var pair = Pair { terminal, model: @model }
-    pair.press([key])
-    pair.wait()
-  }
-}
-
 test "each key does what the model says, on either player's turn and on every screen" {
-  var start = under_way(each(Opponent.all), each(2, 3), 1)
+  var start = after_random_pegs(each(Opponent.all), each(2, 3), 1)
   start.press(each<List<Key>>([], [:l], [:l, :p], [:m], [:l, :p, :q], [:m, :q], [:m, :t, :two]))
   start.try_each_key()
 }
@@ -428,14 +240,14 @@ test "each key does what the model says as either game of a match ends, and as g
   set_time_limit(120s)
   (stage, pegs) =
     each<(Stage, Int)>((:first_game, 20), (:second_game, 0), (:second_game, 1), (:second_game, 20))
-  var start = under_way(each(Opponent.all), pegs, 1, stage)
+  var start = after_random_pegs(each(Opponent.all), pegs, 1, stage)
   start.press([:p])
   if pegs == 20 { start.press([:space]) }
   start.try_each_key()
 }
 
 test "q and y quit, and any key that the model doesn't know does nothing" {
-  var pair = under_way(:friend, 2, 1)
+  var pair = after_random_pegs(:friend, 2, 1)
   pair.press(each<List<Key>>([:l], [:m], [:q]))
   for code in 0..128 {
     typed = "{Char(u8(code))}"
@@ -462,7 +274,7 @@ test "a key does the same in the other form that terminals send it in" {
     (:backspace, "\x08"),
   )
 
-  var pair = under_way(each(Opponent.all), 2, 1)
+  var pair = after_random_pegs(each(Opponent.all), 2, 1)
   pair.press(each<List<Key>>([:l], [:m]))
   pair.terminal.session.send_keys(typed)
   pair.model.press(key)
@@ -470,7 +282,7 @@ test "a key does the same in the other form that terminals send it in" {
 }
 
 test "whatever key arrives along with an Esc, the menu opens or closes and the game is kept" {
-  var pair = under_way(:friend, 2, 1)
+  var pair = after_random_pegs(:friend, 2, 1)
   pair.press(each<List<Key>>([], [:m]))
   before = pair.terminal.sitting()
   pair.press_right_after_escape(each(Key.all))
@@ -479,7 +291,7 @@ test "whatever key arrives along with an Esc, the menu opens or closes and the g
 
 test "a finished game against the computer can be undone to its start, one turn at a time" {
   (opponent, first_turn) = each((Opponent.blue_computer, 0), (Opponent.red_computer, 1))
-  var pair = under_way(opponent, 20, 1)
+  var pair = after_random_pegs(opponent, 20, 1)
   for round in reverse 0..10 {
     pair.press([:u])
     pair.wait()
@@ -493,7 +305,7 @@ test "a finished game against the computer can be undone to its start, one turn 
 test "a finished match can be undone to its start, one turn at a time" {
   (opponent, turns, first_turn) =
     each<(Opponent, Int, Int)>((:friend, 40, 0), (:blue_computer, 20, 0), (:red_computer, 20, 1))
-  var pair = under_way(opponent, 20, 1, :second_game)
+  var pair = after_random_pegs(opponent, 20, 1, :second_game)
   for _ in 0..turns {
     pair.press([:u])
     pair.wait()
@@ -504,7 +316,7 @@ test "a finished match can be undone to its start, one turn at a time" {
 }
 
 test "a game against the computer can be finished again after an undo" {
-  var pair = under_way(each(Opponent.blue_computer, Opponent.red_computer), 20, 1)
+  var pair = after_random_pegs(each(Opponent.blue_computer, Opponent.red_computer), 20, 1)
   pair.press([:u])
   expect pair.terminal.game().outcome() is none
   pair.press([:space])
@@ -513,45 +325,12 @@ test "a game against the computer can be finished again after an undo" {
 }
 
 test "the smallest window has room for the computer's win, a refusal and the preview's notice" {
-  var pair = under_way(:blue_computer, 18, 0)
+  var pair = after_random_pegs(:blue_computer, 18, 0)
   pair.move_to(0)
   pair.press([:space, :p])
   pair.wait()
   pair.press([:space])
   expect shows(pair.terminal.send(""), ["squares to 10!", "All the pegs are in.", "Preview is on"])
-}
-
-// Starts the program afresh in the smallest window, and presses these keys.
-fn afresh(keys: [Key]) -> Pair {
-  var pair = Pair { terminal: Terminal { session: ui.Session.new((80, 22)) } }
-  pair.press(keys)
-  pair
-}
-
-fn Pair.play(edit self, squares: [Square]) {
-  for square in squares {
-    @move_to(square)
-    @press([:space])
-  }
-}
-
-fn Pair.finish_game(edit self) {
-  var rng = random.new(1)
-  @play_until(20, edit rng)
-}
-
-fn Pair.expect_shown(edit self, phrases: [Str], but_not: [Str] = []) {
-  words = single_spaced(@terminal.send(""))
-  for phrase in phrases { expect words.contains(phrase) }
-  for phrase in but_not { expect not words.contains(phrase) }
-}
-
-// Returns a match between friends in which this was game 1, and game 2 has just started.
-fn second_game_after(first: [Square]) -> Pair {
-  var pair = afresh([:t, :f])
-  pair.play(first)
-  pair.press([:n])
-  pair
 }
 
 test "the menu explains a match, and opens with a single game chosen" {
@@ -646,7 +425,7 @@ test "the computer opens game 2 after n, and undo returns to game 1 before or af
 }
 
 test "the computer opens game 2 even if n comes at the moment of its last peg in game 1" {
-  var pair = under_way(:blue_computer, 19, 1, :first_game)
+  var pair = after_random_pegs(:blue_computer, 19, 1, :first_game)
   pair.terminal.session.advance(pause_time)
   expect shows(pair.terminal.send("n"), ["game 2 of 2", "Neutral 63"])
   expect shows(pair.terminal.wait(pause_time), ["+ Red 63", "Blue (you) to play."])
@@ -711,7 +490,7 @@ test "a player who looks further ahead than the computer is told that they won t
 test "each key does what the model says as a game or match opens, before and after a swap" {
   set_time_limit(120s)
   var start =
-    under_way(each(Opponent.all), each(0, 1), 1, each(Stage.single_game, Stage.first_game))
+    after_random_pegs(each(Opponent.all), each(0, 1), 1, each(Stage.single_game, Stage.first_game))
   start.press(each<List<Key>>([:l, :p], [:l, :p, :c]))
   start.try_each_key()
 }
@@ -746,7 +525,7 @@ test "a peg that arrives along with a swap flashes for the usual time" {
 
 test "c does nothing in game 2, even before the player has a peg there" {
   opponent = each(Opponent.blue_computer, Opponent.red_computer)
-  var pair = under_way(opponent, each(0, 1), 1, :second_game)
+  var pair = after_random_pegs(opponent, each(0, 1), 1, :second_game)
   before = pair.terminal.sitting()
   pair.press([:c])
   expect pair.terminal.sitting() == before
@@ -765,13 +544,6 @@ test "after a swap in game 1, the player has the other color in game 2" {
 }
 
 const swap_offer = "Press c to swap colors"
-
-fn Pair.expect_ignored(edit self, key: Key) {
-  before = @terminal.app
-  screen = @terminal.send("")
-  @press([key])
-  expect @terminal.app.sitting == before.sitting and @terminal.send("") == screen
-}
 
 test "a swap to Blue lets the same computer open, and is still offered after its peg" {
   var pair = afresh([:two])
@@ -928,7 +700,7 @@ test "a match is under way between its games and as game 2 starts, until it has 
 }
 
 test "a single game isn't under way once it has a result, unless that's taken back" {
-  var pair = under_way(each(Opponent.all), 20, 1)
+  var pair = after_random_pegs(each(Opponent.all), 20, 1)
   is_undone = each(false, true)
   if is_undone { pair.press([:u]) }
   pair.press([:q])
@@ -976,7 +748,7 @@ test "a match can be started, played and quit with Caps Lock on" {
 
 test "every capital does just what its small letter does, on every screen and at any stage" {
   set_time_limit(120s)
-  var start = under_way(each(Opponent.all), each(0, 3, 20), 1, :first_game).terminal
+  var start = after_random_pegs(each(Opponent.all), each(0, 3, 20), 1, :first_game).terminal
   _ = start.send(each("", "m", "q", "mf"))
   for prefix in ["", "\x1b"] {
     for letter in "abcdefghijklmnopqrstuvwxyz".chars {
