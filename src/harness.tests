@@ -1,4 +1,10 @@
-// Runs the interface for its tests. A Session runs the view with no terminal.
+// The helpers for every test of the interface.
+//
+// A test starts a Pair, plays it with `press`, `play` and `wait`, and reads its screen with
+// `expect_shown`. A Pair compares the interface with src/model.tests after each step.
+//
+// The model doesn't know raw bytes, exact times or other window sizes. For those, use the methods
+// of `pair.terminal`. They leave the model behind, so if they change the game, keep to them.
 import random
 import extra/term_ui as ui
 import extra/tui { Frame }
@@ -11,7 +17,13 @@ import ./model { Key, Model, replay }
 import ./picture { Accents, frame_of, look_of, styles_of }
 import ./view
 
-pub data Terminal { app: App = App.new(1), session: ui.Session = ui.Session.new((80, 24)) }
+// The real interface, in the smallest window that's meant to show everything.
+pub data Terminal {
+  app: App = App.new(1),
+  session: ui.Session = ui.Session.new((80, 22)),
+  // What was last painted.
+  frame: Frame = Frame.new((0, 0)),
+}
 
 // The real interface and the model, which are given the same keys and compared after each step.
 pub data Pair { terminal: Terminal, model: Model = Model {} }
@@ -26,30 +38,21 @@ pub type Stage = single_game | first_game | second_game
 
 // ## Starting
 
-// Returns a terminal on which these keys have been typed at the menu.
-pub fn started(keys: Str) -> Terminal {
-  var terminal = Terminal {}
-  _ = terminal.send(keys)
-  terminal
-}
-
-// Starts the program afresh in the smallest window, and presses these keys.
+// Starts the program afresh, and presses these keys.
 pub fn afresh(keys: [Key]) -> Pair {
-  var pair = Pair { terminal: Terminal { session: ui.Session.new((80, 22)) } }
+  var pair = Pair { terminal: Terminal {} }
   pair.press(keys)
   pair
 }
 
-// Returns a game in which this many pegs are in. The window is the smallest that's meant to show
-// everything.
+// Returns a game in which this many pegs are in, from none to all twenty.
 pub fn after_random_pegs(
   opponent: Opponent,
   pegs: Int,
   seed: u64,
   stage: Stage = :single_game,
 ) -> Pair {
-  terminal = Terminal { app: App.new(seed), session: ui.Session.new((80, 22)) }
-  var pair = Pair { terminal }, rng = random.new(seed)
+  var pair = Pair { terminal: Terminal { app: App.new(seed) } }, rng = random.new(seed)
   if stage is not :single_game { pair.press([:t]) }
   pair.press(opponent.keys)
   if stage is :second_game {
@@ -77,13 +80,14 @@ pub fn Pair.press(edit self, keys: [Key]) {
     @model.press(key)
   }
 
+  @terminal.paint()
   @expect_alike()
 }
 
 // An Esc always counts. A key that arrives along with it doesn't, unless it's another Esc, since
 // the two look just like Alt and that key.
 pub fn Pair.press_right_after_escape(edit self, key: Key) {
-  @terminal.session.send_keys("{Key.escape.typed}{key.typed}")
+  @terminal.send("{Key.escape.typed}{key.typed}")
   @model.press(:escape)
   if key is :escape { @model.press(key) }
   @expect_alike()
@@ -103,20 +107,10 @@ pub fn Pair.play(edit self, squares: [Square]) {
   }
 }
 
-// Returns the keys that press pegs in these squares, one after another.
-pub fn keys_for(squares: [Square]) -> Text {
-  squares.map(at => "hhhhhhhhkkkkkk{"l".repeat(at % 9)}{"j".repeat(at / 9)} ").join("")
-}
-
 // People press their pegs in random squares.
 fn Pair.play_until(edit self, pegs: Int, edit rng: random.Rng) {
   while @model.squares.size < pegs {
-    if @model.is_reply_due() {
-      @wait()
-    } else {
-      @move_to(rng.below(63))
-      @press([:space])
-    }
+    if @model.is_reply_due() { @wait() } else { @play([rng.below(63)]) }
   }
 }
 
@@ -125,12 +119,16 @@ pub fn Pair.finish_game(edit self) {
   @play_until(20, edit rng)
 }
 
-// The model says whether the computer has to reply, and leaves the square to it. After a hasty
-// wait, the next key comes just as the reply appears.
+// Waits out the computer's pause and the lock on the peg keys. The model says whether the computer
+// has to reply, and leaves the square to it. After a hasty wait, the next key comes just as the
+// reply appears, while the lock is still on.
 pub fn Pair.wait(edit self, is_hasty: Bool = false) {
   if @model.has_quit { return }
-  for time in [1ms, pause_time - 1ms] { _ = @terminal.wait(time) }
-  if not is_hasty { @terminal.look_at_reply() }
+  for time in [1ms, pause_time - 1ms] { @terminal.advance(time) }
+  if not is_hasty {
+    for time in [1ms, lock_time] { @terminal.advance(time) }
+  }
+
   @model.is_reply_new = is_hasty and @model.is_reply_due()
   if @model.is_on_board() { @model.is_flashing = false }
   if @model.is_reply_due() {
@@ -143,8 +141,7 @@ pub fn Pair.wait(edit self, is_hasty: Bool = false) {
 // Presses each key in a copy of this pair, and waits.
 pub fn Pair.try_each_key(self) {
   for key in Key.all {
-    terminal = Terminal { app: @terminal.app, session: ui.Session.new((80, 22)) }
-    var pair = Pair { terminal, model: @model }
+    var pair = Pair { terminal: Terminal { app: @terminal.app }, model: @model }
     pair.press([key])
     pair.wait()
   }
@@ -152,28 +149,22 @@ pub fn Pair.try_each_key(self) {
 
 // ## Checking
 
-// Returns whether the screen has each of these phrases, however they're spaced.
-pub fn shows(screen: Str, phrases: [Str]) -> Bool {
-  words = single_spaced(screen)
-  phrases.all(phrase => words.contains(phrase))
-}
-
-pub fn Pair.expect_shown(edit self, phrases: [Str], but_not: [Str] = []) {
-  words = single_spaced(@terminal.send(""))
+// The screen has each of these phrases and none of the others, however its words are spaced.
+pub fn Pair.expect_shown(self, phrases: [Str], but_not: [Str] = []) {
+  words = single_spaced(@terminal.text())
   for phrase in phrases { expect words.contains(phrase) }
   for phrase in but_not { expect not words.contains(phrase) }
 }
 
 pub fn Pair.expect_ignored(edit self, key: Key) {
   before = @terminal.app
-  screen = @terminal.send("")
+  screen = @terminal.text()
   @press([key])
-  expect @terminal.app.sitting == before.sitting and @terminal.send("") == screen
+  expect @terminal.app.sitting == before.sitting and @terminal.text() == screen
 }
 
-pub fn Pair.expect_alike(edit self) {
-  frame = @terminal.frame()
-  screen = frame.text()
+pub fn Pair.expect_alike(self) {
+  screen = @terminal.text()
   expect @terminal.session.has_quit() == @model.has_quit
   if @model.has_quit { return }
   expect @terminal.app.is_menu_open == @model.is_menu_open
@@ -193,7 +184,7 @@ pub fn Pair.expect_alike(edit self) {
   expect sitting.cursor == @model.cursor() and sitting.is_previewing == @model.is_previewing
   if not @model.is_on_board() { return }
   expect_board_and_panel(screen, @model)
-  expect bright_squares(frame) == @model.flashing()
+  expect bright_squares(@terminal.frame) == @model.flashing()
 }
 
 fn bright_squares(frame: Frame) -> List<Square> {
@@ -227,25 +218,29 @@ pub fn single_spaced(text: Str) -> Text { text.words().list().join(" ") }
 
 // ## The terminal by itself
 
-fn Terminal.frame(edit self) -> Frame {
-  @session.render((edit provider) => with ui.View = edit provider { view.show(edit @app) })
+// Types these bytes. No frame is painted during `after`, so they're read along with any timer that
+// ran out then.
+pub fn Terminal.send(edit self, bytes: Str, after: Duration = 0s) {
+  @session.advance(after)
+  @session.send_keys(bytes)
+  @paint()
 }
 
-// Types these keys, and returns the text on the screen.
-pub fn Terminal.send(edit self, keys: Str) -> Text {
-  @session.send_keys(keys)
-  @frame().text()
-}
-
-pub fn Terminal.wait(edit self, time: Duration) -> Text {
+pub fn Terminal.advance(edit self, time: Duration) {
   @session.advance(time)
-  @send("")
+  @paint()
 }
 
-// Lets the time run out for which peg keys are ignored after the computer's peg.
-pub fn Terminal.look_at_reply(edit self) {
-  for time in [1ms, lock_time] { _ = @wait(time) }
+pub fn Terminal.resize(edit self, size: (Int, Int)) {
+  @session.resize(size)
+  @paint()
 }
+
+fn Terminal.paint(edit self) {
+  @frame = @session.render((edit provider) => with ui.View = edit provider { view.show(edit @app) })
+}
+
+pub fn Terminal.text(self) -> Text { @frame.text() }
 
 pub fn Terminal.sitting(self) -> Sitting { @app.sitting else panic("no game has started") }
 

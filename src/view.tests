@@ -4,189 +4,189 @@ import ./computer { choose }
 import ./computer_turn { pause_time }
 import ./grid { Square }
 import ./harness {
-  Opponent, Stage, Terminal, afresh, after_random_pegs, keys_for, second_game_after, shows,
-  single_spaced, started,
+  Opponent, Stage, Terminal, afresh, after_random_pegs, second_game_after, single_spaced,
 }
 import ./model { Key, replay }
 import ./samples {
   blue_36_to_18, blue_53_to_10, mirrored_draw, red_35_to_28, red_36_to_18, red_41_to_15, row_by_row,
 }
 
-fn cursor_after(keys: Str) -> Text {
-  var terminal = started("f")
-  _ = terminal.send(keys)
-  grid.square_name(terminal.sitting().cursor)
+fn cursor_after(keys: [Key]) -> Text {
+  var pair = afresh([:f])
+  pair.press(keys)
+  grid.square_name(pair.terminal.sitting().cursor)
 }
 
 test "the cursor starts in the center" {
-  var terminal = started("f")
-  expect terminal.send("").contains("4 ║ ·   ·   ·   ·  [·]  ·   ·   ·   · ║")
+  expect afresh([:f]).terminal.text().contains("4 ║ ·   ·   ·   ·  [·]  ·   ·   ·   · ║")
 }
 
 test "arrows and letters move the cursor, which stops at the walls" {
-  expect cursor_after("\x1b[A\x1b[C") == "f3" and cursor_after("kl") == "f3"
-  expect cursor_after("\x1b[B\x1b[D") == "d5" and cursor_after("jh") == "d5"
-  expect cursor_after("hhhhhhkkkkkk") == "a1" and cursor_after("lllllljjjjjj") == "i7"
+  expect cursor_after([:up, :right]) == "f3" and cursor_after([:k, :l]) == "f3"
+  expect cursor_after([:down, :left]) == "d5" and cursor_after([:j, :h]) == "d5"
+  expect cursor_after(List.filled(6, Key.h) + List.filled(6, Key.k)) == "a1"
+  expect cursor_after(List.filled(6, Key.l) + List.filled(6, Key.j)) == "i7"
 }
 
 test "space and Enter press pegs in turn, and the scores follow the film" {
-  var terminal = started("f")
-  expect shows(terminal.send(" "), [
-    "+ Red 63 ● ● ● ● ● ● ● ● ●",
-    "~ Blue 0 ■ ■ ■ ■ ■ ■ ■ ■ ■ ■",
-    "Blue to play.",
-  ])
-  expect shows(terminal.send("llll\r"), ["+ Red 62", "~ Blue 1", "Neutral 0", "is 3 edges long"])
+  var pair = afresh([:f, :space])
+  pair.expect_shown(["+ Red 63 ● ● ● ● ● ● ● ● ●", "~ Blue 0 ■ ■ ■ ■ ■ ■ ■ ■ ■ ■", "Blue to play."])
+  pair.press([:l, :l, :l, :l, :enter])
+  pair.expect_shown(["+ Red 62", "~ Blue 1", "Neutral 0", "is 3 edges long"])
 }
 
 test "a square that's taken is refused, until the cursor moves on" {
-  var terminal = started("f")
-  expect shows(terminal.send("  "), ["There's already a peg at e4.", "Blue to play."])
-  expect not terminal.send("h").contains("already")
+  var pair = afresh([:f, :space, :space])
+  pair.expect_shown(["There's already a peg at e4.", "Blue to play."])
+  pair.press([:h])
+  pair.expect_shown([], but_not: ["already"])
 }
 
 test "the result is announced after the twentieth peg" {
-  var terminal = started("f")
-  expect shows(terminal.send(keys_for(red_36_to_18)), [
-    "Red wins, 36 squares to 18!",
-    "Neutral 9",
-    "a new game",
-  ])
-  expect shows(terminal.send("j "), ["All the pegs are in."])
+  var pair = afresh([:f])
+  pair.play(red_36_to_18)
+  pair.expect_shown(["Red wins, 36 squares to 18!", "Neutral 9", "a new game"])
+  pair.press([:j, :space])
+  pair.expect_shown(["All the pegs are in."])
 }
 
 test "the tally puts the winner's squares first when blue wins too" {
-  var terminal = started("f")
-  expect shows(terminal.send(keys_for(blue_36_to_18)), [
-    "Blue wins, 36 squares to 18!",
-    "+ Red 18",
-    "~ Blue 36",
-  ])
+  var pair = afresh([:f])
+  pair.play(blue_36_to_18)
+  pair.expect_shown(["Blue wins, 36 squares to 18!", "+ Red 18", "~ Blue 36"])
 }
 
 test "a draw is announced" {
-  var terminal = started("f")
-  expect shows(terminal.send(keys_for(mirrored_draw)), ["It's a draw, 18 squares each."])
+  var pair = afresh([:f])
+  pair.play(mirrored_draw)
+  pair.expect_shown(["It's a draw, 18 squares each."])
 }
 
 test "the menu explains the game, and there's no game to go back to yet" {
-  var terminal = Terminal {}
-  screen = terminal.send("b\x1b")
-  expect shows(screen, ["whoever holds more squares wins", "q Quit"])
-    and not screen.contains("Back")
+  pair = afresh([:b, :escape])
+  pair.expect_shown(["whoever holds more squares wins", "q Quit"], but_not: ["Back"])
 }
 
 test "the computer replies after a pause, and the player can't move for it" {
-  (key, level) = each(("1", "easy"), ("2", "medium"), ("3", "hard"))
-  var terminal = started(key)
-  expect shows(terminal.send(" h "), ["Blue ({level} computer) to play."])
-  expect terminal.game().pegs_played == 1
-  expect shows(terminal.wait(pause_time), ["Red (you) to play."])
-  _ = terminal.wait(1m)
-  expect terminal.game().pegs_played == 2
+  (key, level) = each((Key.one, "easy"), (Key.two, "medium"), (Key.three, "hard"))
+  var pair = afresh([key, :space, :h, :space])
+  pair.expect_shown(["Blue ({level} computer) to play."])
+  expect pair.terminal.game().pegs_played == 1
+  pair.terminal.advance(pause_time)
+  pair.expect_shown(["Red (you) to play."])
+  pair.terminal.advance(1m)
+  expect pair.terminal.game().pegs_played == 2
 }
 
 test "the computer opens if the player chooses blue" {
-  var terminal = started("c1")
-  expect shows(terminal.wait(pause_time), ["+ Red 63", "Blue (you) to play."])
+  var pair = afresh([:c, :one])
+  pair.terminal.advance(pause_time)
+  pair.expect_shown(["+ Red 63", "Blue (you) to play."])
 }
 
 test "the computer doesn't open the same way in each game of a run" {
-  var terminal = started("c"), openings = Set<Square?>()
+  var pair = afresh([:c]), openings = Set<Square?>()
   for _ in 0..5 {
-    _ = terminal.send("1")
-    _ = terminal.wait(pause_time)
-    openings.add(terminal.game().last_peg)
-    _ = terminal.send("m")
+    pair.press([:one])
+    pair.wait()
+    openings.add(pair.terminal.game().last_peg)
+    pair.press([:m])
   }
 
   expect openings.size > 1
 }
 
 test "the menu pauses a game, which lasts until another is started" {
-  var terminal = started("1 m")
-  expect shows(terminal.wait(1m), ["Back to the game"])
-  expect shows(terminal.send("b"), ["+ Red 63", "computer) to play."])
-  expect shows(terminal.wait(pause_time), ["Red (you) to play."])
-  expect shows(terminal.send("mfy"), ["Neutral 63", "Red to play."])
+  var pair = afresh([:one, :space, :m])
+  pair.terminal.advance(1m)
+  pair.expect_shown(["Back to the game"])
+  pair.press([:b])
+  pair.expect_shown(["+ Red 63", "computer) to play."])
+  pair.terminal.advance(pause_time)
+  pair.expect_shown(["Red (you) to play."])
+  pair.terminal.send("mfy")
+  pair.expect_shown(["Neutral 63", "Red to play."])
 }
 
 test "a game against the computer runs to its end" {
-  var terminal = started(each("2", "c2"))
-  for square in 0..20 {
-    _ = terminal.send(keys_for([square * 3]))
-    _ = terminal.wait(pause_time)
-    terminal.look_at_reply()
+  var pair = afresh(each<List<Key>>([:two], [:c, :two]))
+  for attempt in 0..20 {
+    pair.play([attempt * 3])
+    pair.wait()
   }
 
-  expect shows(terminal.send(""), ["(medium computer) wins"])
+  pair.expect_shown(["(medium computer) wins"])
 }
 
 test "undo takes back one peg between friends, even the last, and skips refused ones" {
-  var terminal = started("f")
-  expect shows(terminal.send(" h  u"), ["+ Red 63", "Blue to play."])
-  expect shows(terminal.send("uuu"), ["Neutral 63", "Red to play."])
-  expect shows(terminal.send(keys_for(red_36_to_18) + "u"), ["Blue to play."])
+  var pair = afresh([:f, :space, :h, :space, :space, :u])
+  pair.expect_shown(["+ Red 63", "Blue to play."])
+  pair.press([:u, :u, :u])
+  pair.expect_shown(["Neutral 63", "Red to play."])
+  pair.play(red_36_to_18)
+  pair.press([:u])
+  pair.expect_shown(["Blue to play."])
 }
 
 test "undo takes back the computer's reply too, but not its opening" {
-  var terminal = started("c1")
-  _ = terminal.wait(pause_time)
-  terminal.look_at_reply()
-  opening = terminal.game()
-  _ = terminal.send(keys_for([if opening.last_peg == 0 { 1 } else { 0 }]))
-  _ = terminal.wait(each(0s, pause_time))  // The reply may not have come yet.
-  expect terminal.game() != opening
-  _ = terminal.send("uu")
-  _ = terminal.wait(1m)
-  expect terminal.game() == opening
+  var pair = afresh([:c, :one])
+  pair.wait()
+  opening = pair.terminal.game()
+  pair.play([if opening.last_peg == 0 { 1 } else { 0 }])
+  pair.terminal.advance(each(0s, pause_time))  // The reply may not have come yet.
+  expect pair.terminal.game() != opening
+  pair.terminal.send("uu")
+  pair.terminal.advance(1m)
+  expect pair.terminal.game() == opening
 }
 
 test "the panel says what a peg at the cursor would do, when one can be pressed there" {
-  var terminal = started("f")
-  expect not terminal.send(" ").contains("With a peg")
-  expect shows(terminal.send("llll"), ["With a peg at i4:", "+ Red 62 -1", "~ Blue 1 +1"])
-  var against_computer = started("1")
-  expect not against_computer.send(" l").contains("With a peg")
+  var pair = afresh([:f, :space])
+  pair.expect_shown([], but_not: ["With a peg"])
+  pair.press([:l, :l, :l, :l])
+  pair.expect_shown(["With a peg at i4:", "+ Red 62 -1", "~ Blue 1 +1"])
+  against_computer = afresh([:one, :space, :l])
+  against_computer.expect_shown([], but_not: ["With a peg"])
 }
 
 test "a preview draws the film that a peg would make, and plays nothing" {
-  var terminal = started("f llll")
-  expect shows(terminal.send("p"), ["┃[■]║", "Preview is on", "+ Red 63"])
-  expect shows(terminal.send("p"), ["+ [+]║"]) and terminal.game().pegs_played == 1
-  expect not terminal.send("p h").contains("Preview is on")
+  var pair = afresh([:f, :space, :l, :l, :l, :l, :p])
+  pair.expect_shown(["┃[■]║", "Preview is on", "+ Red 63"])
+  pair.press([:p])
+  pair.expect_shown(["+ [+]║"])
+  expect pair.terminal.game().pegs_played == 1
+  pair.press([:p, :space, :h])
+  pair.expect_shown([], but_not: ["Preview is on"])
 }
 
 test "the squares that change hands flash for a moment" {
-  var terminal = started("f llll ")
-  expect terminal.sitting().swung == [35]
-  _ = terminal.wait(flash_time)
-  expect terminal.sitting().swung.is_empty()
+  var pair = afresh([:f, :space, :l, :l, :l, :l, :space])
+  expect pair.terminal.sitting().swung == [35]
+  pair.terminal.advance(flash_time)
+  expect pair.terminal.sitting().swung.is_empty()
 }
 
 test "a preview says that it's on, even over a square that's taken" {
-  var terminal = started("f ")
-  expect shows(terminal.send("p"), ["Preview is on", "[●]"])
+  afresh([:f, :space, :p]).expect_shown(["Preview is on", "[●]"])
 }
 
 test "nothing is cut off at the size that a smaller window asks for" {
-  var terminal = started(each("", "fp", "3 ", "fcm", "tfcm", "tfp", "t2 p", "2p", "t2p", "t2pc"))
-  terminal.session.resize((79, 22))
-  expect shows(terminal.send(""), ["Enlarge the window to 80×22"])
-  terminal.session.resize((80, 22))
-  screen = terminal.send("")
-  expect not screen.contains("Enlarge") and not screen.contains("…")
+  var pair = afresh([])
+  pair.terminal.send(each("", "fp", "3 ", "fcm", "tfcm", "tfp", "t2 p", "2p", "t2p", "t2pc"))
+  pair.terminal.resize((79, 22))
+  pair.expect_shown(["Enlarge the window to 80×22"])
+  pair.terminal.resize((80, 22))
+  pair.expect_shown([], but_not: ["Enlarge", "…"])
 }
 
 test "any keys can be pressed in a window of any size" (choices: List<u8>, columns: u8, rows: u8) {
-  var terminal = Terminal {}
-  terminal.session.resize((Int(columns) / 2, Int(rows) / 8))
-  _ = terminal.send("")
+  var terminal = Terminal {}  // Unlike afresh, this lets even the first frame be small.
+  terminal.resize((Int(columns) / 2, Int(rows) / 8))
   for choice in choices.first_items(40) {
     events =
       terminal.session.active_events().filter(event => event is not :key(:char('q' | 'Q'), _))
     terminal.session.send_event(events[choice % events.size])
-    _ = terminal.wait(if choice % 3 == 0 { pause_time } else { 0s })
+    terminal.advance(if choice % 3 == 0 { pause_time } else { 0s })
   }
 }
 
@@ -255,12 +255,12 @@ test "q and y quit, and any key that the model doesn't know does nothing" {
     // Ctrl-C interrupts, Ctrl-H is Backspace and Ctrl-Z suspends.
     if typed is "\x03" | "\x08" | "\x1a" { continue }
     if Key.all.any(key => key.typed == typed.lower_ascii()) { continue }
-    pair.terminal.session.send_keys(typed)
+    pair.terminal.send(typed)
     pair.expect_alike()
     expect not pair.terminal.session.has_quit()
   }
 
-  _ = pair.terminal.send("qy")
+  pair.terminal.send("qy")
   expect pair.terminal.session.has_quit()
 }
 
@@ -276,7 +276,7 @@ test "a key does the same in the other form that terminals send it in" {
 
   var pair = after_random_pegs(each(Opponent.all), 2, 1)
   pair.press(each<List<Key>>([:l], [:m]))
-  pair.terminal.session.send_keys(typed)
+  pair.terminal.send(typed)
   pair.model.press(key)
   pair.expect_alike()
 }
@@ -330,7 +330,7 @@ test "the smallest window has room for the computer's win, a refusal and the pre
   pair.press([:space, :p])
   pair.wait()
   pair.press([:space])
-  expect shows(pair.terminal.send(""), ["squares to 10!", "All the pegs are in.", "Preview is on"])
+  pair.expect_shown(["squares to 10!", "All the pegs are in.", "Preview is on"])
 }
 
 test "the menu explains a match, and opens with a single game chosen" {
@@ -409,26 +409,29 @@ test "the computer opens game 2 after n, and undo returns to game 1 before or af
   var pair = afresh([:t, :two])
   pair.finish_game()
   first = pair.model.squares
-  _ = pair.terminal.wait(1h)
+  pair.terminal.advance(1h)
   expect pair.terminal.game() == replay(first)
 
   pair.press([:n])
-  _ = pair.terminal.wait(pause_time - 1ms)
+  pair.terminal.advance(pause_time - 1ms)
   pair.expect_shown(["Neutral 63", "Red (medium computer) to play."])
   if each(false, true) {
-    expect shows(pair.terminal.wait(1ms), ["+ Red 63", "Blue (you) to play."])
+    pair.terminal.advance(1ms)
+    pair.expect_shown(["+ Red 63", "Blue (you) to play."])
   }
 
   pair.press([:u])
-  expect shows(pair.terminal.wait(1h), ["game 1 of 2", "Red (you) to play."])
+  pair.terminal.advance(1h)
+  pair.expect_shown(["game 1 of 2", "Red (you) to play."])
   expect pair.terminal.game() == replay(first[..18])
 }
 
 test "the computer opens game 2 even if n comes at the moment of its last peg in game 1" {
   var pair = after_random_pegs(:blue_computer, 19, 1, :first_game)
-  pair.terminal.session.advance(pause_time)
-  expect shows(pair.terminal.send("n"), ["game 2 of 2", "Neutral 63"])
-  expect shows(pair.terminal.wait(pause_time), ["+ Red 63", "Blue (you) to play."])
+  pair.terminal.send("n", after: pause_time)
+  pair.expect_shown(["game 2 of 2", "Neutral 63"])
+  pair.terminal.advance(pause_time)
+  pair.expect_shown(["+ Red 63", "Blue (you) to play."])
 }
 
 test "a player who was Blue opens game 2, and undo gives back their last peg of game 1" {
@@ -436,7 +439,8 @@ test "a player who was Blue opens game 2, and undo gives back their last peg of 
   pair.finish_game()
   first = pair.model.squares
   pair.press([:n])
-  expect shows(pair.terminal.wait(1h), ["game 2 of 2", "Neutral 63", "Red (you) to play."])
+  pair.terminal.advance(1h)
+  pair.expect_shown(["game 2 of 2", "Neutral 63", "Red (you) to play."])
   pair.press([:u])
   pair.expect_shown(["game 1 of 2", "Blue (you) to play."])
   expect pair.terminal.game() == replay(first[..19])
@@ -445,9 +449,9 @@ test "a player who was Blue opens game 2, and undo gives back their last peg of 
 test "the menu keeps a match, and its choices apply only to what's started next" {
   var pair = afresh([:t, :one])
   pair.finish_game()
-  screen = pair.terminal.send("")
+  screen = pair.terminal.text()
   pair.press([:m, :n, :t, :c, :b])
-  expect pair.terminal.send("") == screen
+  expect pair.terminal.text() == screen
   pair.press([:n])
   pair.expect_shown(["game 2 of 2", "You Blue"])
 
@@ -496,31 +500,34 @@ test "each key does what the model says as a game or match opens, before and aft
 }
 
 test "a swap that makes the computer Red starts a whole pause, though an earlier one was running" {
-  (opening, keys) = each(("1", "c"), ("c1", "cc"), ("1 ", "uc"))
-  var terminal = started(opening)
-  _ = terminal.wait(pause_time - 1ms)
-  _ = terminal.send(keys)
-  expect shows(terminal.wait(pause_time - 1ms), ["Neutral 63", "Red (easy computer) to play."])
-  expect shows(terminal.wait(1ms), ["+ Red 63", "Blue (you) to play."])
+  (opening, keys) =
+    each<(List<Key>, List<Key>)>(([:one], [:c]), ([:c, :one], [:c, :c]), ([:one, :space], [:u, :c]))
+  var pair = afresh(opening)
+  pair.terminal.advance(pause_time - 1ms)
+  pair.press(keys)
+  pair.terminal.advance(pause_time - 1ms)
+  pair.expect_shown(["Neutral 63", "Red (easy computer) to play."])
+  pair.terminal.advance(1ms)
+  pair.expect_shown(["+ Red 63", "Blue (you) to play."])
 }
 
 test "a swap that comes at the moment of the computer's opening peg leaves the frame empty" {
-  var terminal = started("c1")
-  terminal.session.advance(pause_time)
-  _ = terminal.send("c")
-  expect shows(terminal.wait(1h), ["Neutral 63", "Red (you) to play."])
+  var pair = afresh([:c, :one])
+  pair.terminal.send("c", after: pause_time)
+  pair.terminal.advance(1h)
+  pair.expect_shown(["Neutral 63", "Red (you) to play."])
 }
 
 test "a peg that arrives along with a swap flashes for the usual time" {
-  var terminal = started("c1")
-  _ = terminal.wait(pause_time)
-  _ = terminal.wait(1ms)
-  _ = terminal.wait(each(flash_time - 2ms, flash_time - 1ms))
-  _ = terminal.send("c ")
-  _ = terminal.wait(flash_time - 1ms)
-  expect terminal.sitting().swung.size == 63
-  _ = terminal.wait(1ms)
-  expect terminal.sitting().swung.is_empty()
+  var pair = afresh([:c, :one])
+  pair.terminal.advance(pause_time)
+  pair.terminal.advance(1ms)
+  pair.terminal.advance(each(flash_time - 2ms, flash_time - 1ms))
+  pair.terminal.send("c ")
+  pair.terminal.advance(flash_time - 1ms)
+  expect pair.terminal.sitting().swung.size == 63
+  pair.terminal.advance(1ms)
+  expect pair.terminal.sitting().swung.is_empty()
 }
 
 test "c does nothing in game 2, even before the player has a peg there" {
@@ -576,17 +583,19 @@ test "a swap to Red clears the opening peg and a refusal, and keeps the cursor a
     but_not: ["already", "…"],
   )
 
-  screen = pair.terminal.send("")
+  screen = pair.terminal.text()
   expect single_spaced(screen).count("~ Blue 0") == 2  // in the scores and in the forecast
-  expect pair.terminal.wait(1h) == screen
+  pair.terminal.advance(1h)
+  expect pair.terminal.text() == screen
   pair.expect_ignored(:u)
 }
 
 test "a second swap before the computer's pause ends calls off its opening" {
   var pair = afresh([:one, :c])
-  _ = pair.terminal.wait(each(0s, pause_time - 1ms))
+  pair.terminal.advance(each(0s, pause_time - 1ms))
   pair.press([:c])
-  expect shows(pair.terminal.wait(1h), ["Neutral 63", "Red (you) to play."])
+  pair.terminal.advance(1h)
+  pair.expect_shown(["Neutral 63", "Red (you) to play."])
 }
 
 test "c does nothing once the player has a peg, and swaps again when that's taken back" {
@@ -634,22 +643,22 @@ test "a swap leaves the menu's color as it is, and c in the menu doesn't swap" {
 }
 
 test "a Delete that arrives in two pieces doesn't throw a match away" {
-  var terminal = started("tf ")
-  before = terminal.sitting()
-  _ = terminal.send("\x1b")
-  _ = terminal.wait(100ms)
-  _ = terminal.send("[3~")
-  expect terminal.sitting() == before
+  var pair = afresh([:t, :f, :space])
+  before = pair.terminal.sitting()
+  pair.terminal.send("\x1b")
+  pair.terminal.advance(100ms)
+  pair.terminal.send("[3~")
+  expect pair.terminal.sitting() == before
 }
 
 test "a slip onto q doesn't end a match, on either screen" {
-  expect not started(each("tf q", "tf mq")).session.has_quit()
+  pair = afresh(each<List<Key>>([:t, :f, :space, :q], [:t, :f, :space, :m, :q]))
+  expect not pair.terminal.session.has_quit()
 }
 
 test "declining the question that a broken Delete brings up keeps the match and its undo" {
   var pair = afresh([:t, :f, :space, :escape])
-  pair.terminal.session.advance(100ms)
-  pair.terminal.session.send_keys("[3~")
+  pair.terminal.send("[3~", after: 100ms)
   pair.model.press(:three)
   pair.expect_shown(["This match will be lost. Do you want to start another?", "y Yes", "n No"])
   pair.press([:n])
@@ -662,13 +671,15 @@ test "declining the question that a broken Delete brings up keeps the match and 
 
 test "only y answers yes to quitting, and Esc returns to the board as it was" {
   var pair = afresh([:f, :space, :l, :p])
-  screen = pair.terminal.send("")
+  screen = pair.terminal.text()
   pair.press([:q])
   pair.expect_shown(["This game will be lost. Do you want to quit?", "y Yes", "n No", "Esc"])
   for key in [Key.space, Key.enter, Key.u, Key.q, Key.one] { pair.expect_ignored(key) }
-  expect pair.terminal.send("\x1b") == screen
-  expect pair.terminal.send("q\x1by") == screen and not pair.terminal.session.has_quit()
-  _ = pair.terminal.send("qy")
+  pair.press([:escape])
+  expect pair.terminal.text() == screen
+  pair.terminal.send("q\x1by")
+  expect pair.terminal.text() == screen and not pair.terminal.session.has_quit()
+  pair.press([:q, :y])
   expect pair.terminal.session.has_quit()
 }
 
@@ -708,22 +719,23 @@ test "a single game isn't under way once it has a result, unless that's taken ba
 }
 
 test "the computer waits during the question, and then takes a whole pause" {
-  var terminal = started("1 q")
-  _ = terminal.wait(3s)
-  _ = terminal.send("n")
-  expect shows(terminal.wait(pause_time - 1ms), ["Blue (easy computer) to play."])
-  expect terminal.game().pegs_played == 1
-  _ = terminal.wait(1ms)
-  expect terminal.game().pegs_played == 2
+  var pair = afresh([:one, :space, :q])
+  pair.terminal.advance(3s)
+  pair.press([:n])
+  pair.terminal.advance(pause_time - 1ms)
+  pair.expect_shown(["Blue (easy computer) to play."])
+  expect pair.terminal.game().pegs_played == 1
+  pair.terminal.advance(1ms)
+  expect pair.terminal.game().pegs_played == 2
 }
 
 test "Space does nothing while the computer thinks, though it's only read after the reply" {
-  var terminal = started("3 l")
-  _ = terminal.wait(pause_time)
-  terminal.session.advance(100ms)
-  expect shows(terminal.send(" "), ["Red (you) to play."])
-  _ = terminal.wait(1h)
-  expect terminal.game().pegs_played == 2 and terminal.sitting().refusal is none
+  var pair = afresh([:three, :space, :l])
+  pair.terminal.advance(pause_time)
+  pair.terminal.send(" ", after: 100ms)
+  pair.expect_shown(["Red (you) to play."])
+  pair.terminal.advance(1h)
+  expect pair.terminal.game().pegs_played == 2 and pair.terminal.sitting().refusal is none
 }
 
 test "each key does what the model says just as the computer's peg appears" {
@@ -734,26 +746,33 @@ test "each key does what the model says just as the computer's peg appears" {
 }
 
 test "a match can be started, played and quit with Caps Lock on" {
-  var terminal = started("TFL ")
-  expect shows(terminal.send(""), ["game 1 of 2", "Player 1 Red 63"])
-  expect terminal.game().last_peg == samples.square("f4")
-  expect shows(terminal.send("JP"), ["With a peg at f5:", "Preview is on"])
-  expect shows(terminal.send("U"), ["Neutral 63"])
-  expect shows(terminal.send(" MBQ"), ["This match will be lost."])
-  expect shows(terminal.send("N"), ["Player 1 Red 63"])
-  expect terminal.game().last_peg == samples.square("f5")
-  _ = terminal.send("QY")
-  expect terminal.session.has_quit()
+  var pair = afresh([])
+  pair.terminal.send("TFL ")
+  pair.expect_shown(["game 1 of 2", "Player 1 Red 63"])
+  expect pair.terminal.game().last_peg == samples.square("f4")
+  pair.terminal.send("JP")
+  pair.expect_shown(["With a peg at f5:", "Preview is on"])
+  pair.terminal.send("U")
+  pair.expect_shown(["Neutral 63"])
+  pair.terminal.send(" MBQ")
+  pair.expect_shown(["This match will be lost."])
+  pair.terminal.send("N")
+  pair.expect_shown(["Player 1 Red 63"])
+  expect pair.terminal.game().last_peg == samples.square("f5")
+  pair.terminal.send("QY")
+  expect pair.terminal.session.has_quit()
 }
 
 test "every capital does just what its small letter does, on every screen and at any stage" {
   set_time_limit(120s)
   var start = after_random_pegs(each(Opponent.all), each(0, 3, 20), 1, :first_game).terminal
-  _ = start.send(each("", "m", "q", "mf"))
+  start.send(each("", "m", "q", "mf"))
   for prefix in ["", "\x1b"] {
     for letter in "abcdefghijklmnopqrstuvwxyz".chars {
       var small = Terminal { app: start.app }, capital = Terminal { app: start.app }
-      expect capital.send("{prefix}{letter.upper_ascii()}") == small.send("{prefix}{letter}")
+      small.send("{prefix}{letter}")
+      capital.send("{prefix}{letter.upper_ascii()}")
+      expect capital.text() == small.text()
       expect capital.app.sitting == small.app.sitting
       expect capital.session.has_quit() == small.session.has_quit()
     }
@@ -778,11 +797,11 @@ test "the panel counts a film that crosses the frame along with a bubble" {
 
 test "pasted text does nothing, on the board or in answer to the question" {
   var pair = afresh([:f, :space, :l])
-  _ = pair.terminal.send("\x1b[200~ uqy\x1b[201~")
+  pair.terminal.send("\x1b[200~ uqy\x1b[201~")
   pair.expect_alike()
   pair.expect_shown(["(●) [+]", "Blue to play.", "With a peg at f4:"])
   pair.press([:q])
-  _ = pair.terminal.send("\x1b[200~y\x1b[201~")
+  pair.terminal.send("\x1b[200~y\x1b[201~")
   pair.expect_alike()
   pair.expect_shown(["This game will be lost."])
 }
@@ -798,14 +817,14 @@ test "the reason for a refusal outlasts the menu, the question and a preview" {
 
 test "a small window shows the whole question, and the game is there when it's enlarged" {
   var pair = afresh([:f, :space, :q])
-  pair.terminal.session.resize((40, 10))
+  pair.terminal.resize((40, 10))
   pair.expect_shown([
     "Enlarge the window to 80×22",
     "This game will be lost. Do you want to quit?",
     "y Yes, quit",
     "n No, keep it (or Esc)",
   ])
-  pair.terminal.session.resize((80, 22))
+  pair.terminal.resize((80, 22))
   pair.press([:n])
   expect pair.terminal.game() == replay(samples.squares("e4"))
   pair.expect_shown(["[●]", "Blue to play."])
