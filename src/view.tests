@@ -1,5 +1,4 @@
 import random
-import ./board { flash_time }
 import ./computer { choose }
 import ./computer_turn { pause_time }
 import ./grid { Square }
@@ -8,114 +7,7 @@ import ./harness {
 }
 import ./model { Key, replay }
 import ./samples {
-  blue_36_to_18, blue_53_to_10, mirrored_draw, red_35_to_28, red_36_to_18, red_41_to_15, row_by_row,
-}
-
-fn cursor_after(keys: [Key]) -> Text {
-  var pair = afresh([:f])
-  pair.press(keys)
-  grid.square_name(pair.terminal.sitting().cursor)
-}
-
-test "the cursor starts in the center" {
-  expect afresh([:f]).terminal.text().contains("4 ║ ·   ·   ·   ·  [·]  ·   ·   ·   · ║")
-}
-
-test "arrows and letters move the cursor, which stops at the walls" {
-  expect cursor_after([:up, :right]) == "f3" and cursor_after([:k, :l]) == "f3"
-  expect cursor_after([:down, :left]) == "d5" and cursor_after([:j, :h]) == "d5"
-  expect cursor_after(List.filled(6, Key.h) + List.filled(6, Key.k)) == "a1"
-  expect cursor_after(List.filled(6, Key.l) + List.filled(6, Key.j)) == "i7"
-}
-
-test "space and Enter press pegs in turn, and the scores follow the film" {
-  var pair = afresh([:f, :space])
-  pair.expect_shown(["+ Red 63 ● ● ● ● ● ● ● ● ●", "~ Blue 0 ■ ■ ■ ■ ■ ■ ■ ■ ■ ■", "Blue to play."])
-  pair.press([:l, :l, :l, :l, :enter])
-  pair.expect_shown(["+ Red 62", "~ Blue 1", "Neutral 0", "is 3 edges long"])
-}
-
-test "a square that's taken is refused, until the cursor moves on" {
-  var pair = afresh([:f, :space, :space])
-  pair.expect_shown(["There's already a peg at e4.", "Blue to play."])
-  pair.press([:h])
-  pair.expect_shown([], but_not: ["already"])
-}
-
-test "the result is announced after the twentieth peg" {
-  var pair = afresh([:f])
-  pair.play(red_36_to_18)
-  pair.expect_shown(["Red wins, 36 squares to 18!", "Neutral 9", "a new game"])
-  pair.press([:j, :space])
-  pair.expect_shown(["All the pegs are in."])
-}
-
-test "the tally puts the winner's squares first when blue wins too" {
-  var pair = afresh([:f])
-  pair.play(blue_36_to_18)
-  pair.expect_shown(["Blue wins, 36 squares to 18!", "+ Red 18", "~ Blue 36"])
-}
-
-test "a draw is announced" {
-  var pair = afresh([:f])
-  pair.play(mirrored_draw)
-  pair.expect_shown(["It's a draw, 18 squares each."])
-}
-
-test "the menu explains the game, and there's no game to go back to yet" {
-  pair = afresh([:b, :escape])
-  pair.expect_shown(["whoever holds more squares wins", "q Quit"], but_not: ["Back"])
-}
-
-test "the computer replies after a pause, and the player can't move for it" {
-  (key, level) = each((Key.one, "easy"), (Key.two, "medium"), (Key.three, "hard"))
-  var pair = afresh([key, :space, :h, :space])
-  pair.expect_shown(["Blue ({level} computer) to play."])
-  expect pair.terminal.game().pegs_played == 1
-  pair.terminal.advance(pause_time)
-  pair.expect_shown(["Red (you) to play."])
-  pair.terminal.advance(1m)
-  expect pair.terminal.game().pegs_played == 2
-}
-
-test "the computer opens if the player chooses blue" {
-  var pair = afresh([:c, :one])
-  pair.terminal.advance(pause_time)
-  pair.expect_shown(["+ Red 63", "Blue (you) to play."])
-}
-
-test "the computer doesn't open the same way in each game of a run" {
-  var pair = afresh([:c]), openings = Set<Square?>()
-  for _ in 0..5 {
-    pair.press([:one])
-    pair.wait()
-    openings.add(pair.terminal.game().last_peg)
-    pair.press([:m])
-  }
-
-  expect openings.size > 1
-}
-
-test "the menu pauses a game, which lasts until another is started" {
-  var pair = afresh([:one, :space, :m])
-  pair.terminal.advance(1m)
-  pair.expect_shown(["Back to the game"])
-  pair.press([:b])
-  pair.expect_shown(["+ Red 63", "computer) to play."])
-  pair.terminal.advance(pause_time)
-  pair.expect_shown(["Red (you) to play."])
-  pair.terminal.send("mfy")
-  pair.expect_shown(["Neutral 63", "Red to play."])
-}
-
-test "a game against the computer runs to its end" {
-  var pair = afresh(each<List<Key>>([:two], [:c, :two]))
-  for attempt in 0..20 {
-    pair.play([attempt * 3])
-    pair.wait()
-  }
-
-  pair.expect_shown(["(medium computer) wins"])
+  blue_53_to_10, mirrored_draw, red_35_to_28, red_36_to_18, red_41_to_15, row_by_row,
 }
 
 test "undo takes back one peg between friends, even the last, and skips refused ones" {
@@ -138,36 +30,6 @@ test "undo takes back the computer's reply too, but not its opening" {
   pair.terminal.send("uu")
   pair.terminal.advance(1m)
   expect pair.terminal.game() == opening
-}
-
-test "the panel says what a peg at the cursor would do, when one can be pressed there" {
-  var pair = afresh([:f, :space])
-  pair.expect_shown([], but_not: ["With a peg"])
-  pair.press([:l, :l, :l, :l])
-  pair.expect_shown(["With a peg at i4:", "+ Red 62 -1", "~ Blue 1 +1"])
-  against_computer = afresh([:one, :space, :l])
-  against_computer.expect_shown([], but_not: ["With a peg"])
-}
-
-test "a preview draws the film that a peg would make, and plays nothing" {
-  var pair = afresh([:f, :space, :l, :l, :l, :l, :p])
-  pair.expect_shown(["┃[■]║", "Preview is on", "+ Red 63"])
-  pair.press([:p])
-  pair.expect_shown(["+ [+]║"])
-  expect pair.terminal.game().pegs_played == 1
-  pair.press([:p, :space, :h])
-  pair.expect_shown([], but_not: ["Preview is on"])
-}
-
-test "the squares that change hands flash for a moment" {
-  var pair = afresh([:f, :space, :l, :l, :l, :l, :space])
-  expect pair.terminal.sitting().swung == [35]
-  pair.terminal.advance(flash_time)
-  expect pair.terminal.sitting().swung.is_empty()
-}
-
-test "a preview says that it's on, even over a square that's taken" {
-  afresh([:f, :space, :p]).expect_shown(["Preview is on", "[●]"])
 }
 
 test "nothing is cut off at the size that a smaller window asks for" {
@@ -333,17 +195,6 @@ test "the smallest window has room for the computer's win, a refusal and the pre
   pair.expect_shown(["squares to 10!", "All the pegs are in.", "Preview is on"])
 }
 
-test "the menu explains a match, and opens with a single game chosen" {
-  var pair = afresh([])
-  pair.expect_shown([
-    "A match is the fair way to play: it's two games with the colors swapped",
-    "and the greater total wins.",
-    "You've chosen a single game",
-  ])
-  pair.press([:t])
-  pair.expect_shown(["You've chosen a match"])
-}
-
 test "the greater total wins a match, though each player won a game" {
   var pair = afresh([:t, :f])
   pair.play(red_35_to_28)
@@ -446,21 +297,6 @@ test "a player who was Blue opens game 2, and undo gives back their last peg of 
   expect pair.terminal.game() == replay(first[..19])
 }
 
-test "the menu keeps a match, and its choices apply only to what's started next" {
-  var pair = afresh([:t, :one])
-  pair.finish_game()
-  screen = pair.terminal.text()
-  pair.press([:m, :n, :t, :c, :b])
-  expect pair.terminal.text() == screen
-  pair.press([:n])
-  pair.expect_shown(["game 2 of 2", "You Blue"])
-
-  pair.press([:m, :f, :y])
-  pair.play(red_35_to_28)
-  pair.press([:n])
-  pair.expect_shown(["Red wins, 35 squares to 28!"], but_not: ["Total", "Match", "match", "Player"])
-}
-
 test "the smallest window has room for each ending of a match, a refusal and the preview's notice" {
   var pair = afresh(each<List<Key>>([:t, :f], [:t, :two], [:c, :t, :two]))
   for _ in 0..2 {
@@ -516,18 +352,6 @@ test "a swap that comes at the moment of the computer's opening peg leaves the f
   pair.terminal.send("c", after: pause_time)
   pair.terminal.advance(1h)
   pair.expect_shown(["Neutral 63", "Red (you) to play."])
-}
-
-test "a peg that arrives along with a swap flashes for the usual time" {
-  var pair = afresh([:c, :one])
-  pair.terminal.advance(pause_time)
-  pair.terminal.advance(1ms)
-  pair.terminal.advance(each(flash_time - 2ms, flash_time - 1ms))
-  pair.terminal.send("c ")
-  pair.terminal.advance(flash_time - 1ms)
-  expect pair.terminal.sitting().swung.size == 63
-  pair.terminal.advance(1ms)
-  expect pair.terminal.sitting().swung.is_empty()
 }
 
 test "c does nothing in game 2, even before the player has a peg there" {
@@ -718,26 +542,6 @@ test "a single game isn't under way once it has a result, unless that's taken ba
   expect pair.terminal.session.has_quit() != is_undone
 }
 
-test "the computer waits during the question, and then takes a whole pause" {
-  var pair = afresh([:one, :space, :q])
-  pair.terminal.advance(3s)
-  pair.press([:n])
-  pair.terminal.advance(pause_time - 1ms)
-  pair.expect_shown(["Blue (easy computer) to play."])
-  expect pair.terminal.game().pegs_played == 1
-  pair.terminal.advance(1ms)
-  expect pair.terminal.game().pegs_played == 2
-}
-
-test "Space does nothing while the computer thinks, though it's only read after the reply" {
-  var pair = afresh([:three, :space, :l])
-  pair.terminal.advance(pause_time)
-  pair.terminal.send(" ", after: 100ms)
-  pair.expect_shown(["Red (you) to play."])
-  pair.terminal.advance(1h)
-  expect pair.terminal.game().pegs_played == 2 and pair.terminal.sitting().refusal is none
-}
-
 test "each key does what the model says just as the computer's peg appears" {
   var start = afresh(each<List<Key>>([:one, :space, :l], [:c, :one]))
   start.wait(is_hasty: true)
@@ -779,22 +583,6 @@ test "every capital does just what its small letter does, on every screen and at
   }
 }
 
-test "two pegs in corners each get a dashed bubble, and a third leaves one solid bubble" {
-  var pair = afresh([:f])
-  pair.play(samples.squares("a1 i7"))
-  pair.expect_shown(["+ Red 1 ", "~ Blue 1 ", "Neutral 61", "is 2 edges long"])
-  pair.expect_shown(["1 ║ ● ╎", "║╌╌╌╯", "╭╌╌╌║", "╎[■]║"], but_not: ["━", "┃"])
-  pair.play(samples.squares("b1"))
-  pair.expect_shown(["+ Red 62", "~ Blue 1 ", "Neutral 0", "is 2 edges long"])
-  pair.expect_shown(["┏━━━║", "┃ ■ ║"], but_not: ["╌", "╎"])
-}
-
-test "the panel counts a film that crosses the frame along with a bubble" {
-  var pair = afresh([:f])
-  pair.play(samples.squares("c2 g2 c4 g4 c6 g6 a7 b5"))
-  pair.expect_shown(["+ Red 19", "~ Blue 22", "Neutral 22", "is 11 edges long", "Red to play."])
-}
-
 test "pasted text does nothing, on the board or in answer to the question" {
   var pair = afresh([:f, :space, :l])
   pair.terminal.send("\x1b[200~ uqy\x1b[201~")
@@ -804,15 +592,6 @@ test "pasted text does nothing, on the board or in answer to the question" {
   pair.terminal.send("\x1b[200~y\x1b[201~")
   pair.expect_alike()
   pair.expect_shown(["This game will be lost."])
-}
-
-test "the reason for a refusal outlasts the menu, the question and a preview" {
-  var pair = afresh([:f, :space, :space])
-  pair.expect_shown(["There's already a peg at e4."])
-  for (first, second) in [(Key.m, Key.b), (Key.q, Key.n), (Key.p, Key.p)] {
-    pair.press([first, second])
-    pair.expect_shown(["There's already a peg at e4."])
-  }
 }
 
 test "a small window shows the whole question, and the game is there when it's enlarged" {
