@@ -1,5 +1,7 @@
 // The frame's squares, and the grid edges between them.
 
+// Small frames hardly ever swing, and on large ones a single last peg takes nearly everything. Odd
+// sides leave a center square, so mirroring can't force a draw.
 pub const columns = 9
 pub const rows = 7
 pub const square_count = columns * rows
